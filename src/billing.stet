@@ -1,0 +1,31 @@
+// The terms that the older module and its replacement have in common.
+import time { Date }
+
+pub type Money = Decimal(2)
+pub type Amount = Money where it >= 0
+pub type Users = Int where it >= 1
+
+// The price is for one user for one month.
+pub data Plan { name: Text, price: Amount }
+
+pub data Signup { customer: Text, date: Date, plan: Plan, users: Users }
+
+// A downgrade takes effect at the first renewal that isn't before its date.
+pub data Downgrade { plan: Plan, not_before: Date }
+
+pub type Change =
+  | upgrade(Plan)
+  | downgrade(Downgrade)
+  | add_users(Users)
+  | pause(until: Date?)  // `until` is the first day with service again.
+  | resume
+
+pub data Invoice { number: Text, date: Date, plan: Text, users: Users, totals: Totals }
+
+pub data Totals {
+  renewal: Amount,      // This is for the month ahead.
+  part_period: Amount,  // This is for changes since the last invoice.
+  credit_used: Amount,
+  due: Amount,
+  credit_left: Amount,
+}

@@ -1,0 +1,18 @@
+// Values that the tests share.
+import time { Date }
+import ./billing { Change, Downgrade, Plan, Signup }
+
+pub const basic = Plan { name: "basic", price: 9.00 }
+pub const team = Plan { name: "team", price: 30.00 }
+pub const business = Plan { name: "business", price: 62.00 }
+
+pub fn day(text: Str) -> Date { Date.parse(text) else panic("a test's dates are valid") }
+
+// One user on the team plan.
+pub fn signup_on(date: Str) -> Signup {
+  Signup { customer: "acme", date: day(date), plan: team, users: 1 }
+}
+
+pub fn downgrade_to(plan: Plan, not_before: Str) -> Change {
+  :downgrade(Downgrade { plan, not_before: day(not_before) })
+}
