@@ -1,0 +1,156 @@
+// One customer's charges and credit. This replaces the older module's partial-period arithmetic.
+import time { Date }
+import ./billing { Amount, Money, Totals }
+import ./periods { Period }
+
+pub data AmountTooLarge {}
+
+pub AmountTooLarge is Shown {
+  fn text(self) -> Text { "an amount is too large" }
+}
+
+// An amount for the days from `from` up to, but not including, `until`.
+data Item { from: Date, until: Date, amount: Amount }
+
+type Entry = charge(Item) | credit(Item)
+
+pub type Ledger {
+  pub readonly period: Period,
+  pub readonly today: Date,  // Days before this one can no longer change.
+  running: Item? = none,     // This charge pays for the rest of the period.
+  unbilled: Amount = 0,
+  credit: Amount = 0,
+  journal: ProofOnly<List<Entry>> = proof_only([]),
+  amounts_due: ProofOnly<List<Amount>> = proof_only([]),
+}
+  // No day of service is billed twice, and no day is credited unless it was billed.
+  claim every day: Date { 0 <= times_billed(@journal, day) <= 1 }
+  // Credit for unused time never exceeds what was charged for it.
+  claim every at, entry in @journal {
+    if entry is :credit(credit) {
+      at > 0 and @journal[at - 1] is :charge(charge) and is_fair_credit(credit, charge)
+    }
+  }
+  // Every charge and credit has either reached the invoices once, or is waiting for the next.
+  claim @journal.sum(entry => net_cents(entry))
+    == @amounts_due.sum(due => due.units) + @unbilled.units - @credit.units
+  claim @period.start <= @today < @period.end
+  claim every day: Date {
+    if day >= @today {
+      times_billed(@journal, day) == if @running is not none and day < @period.end { 1 } else { 0 }
+    }
+  }
+  claim if @running is some(charge) {
+    charge.from <= @today
+      and charge.until == @period.end
+      and @journal.last() == Entry.charge(charge)
+  }
+
+spec fn times_billed(journal: [Entry], day: Date) -> Int {
+  journal.sum(entry => match entry {
+    :charge(item) => if item.from <= day < item.until { 1 } else { 0 }
+    :credit(item) => if item.from <= day < item.until { -1 } else { 0 }
+  })
+}
+
+// The credit is for days that the charge covered, and for no more a day than they cost.
+spec fn is_fair_credit(credit: Item, charge: Item) -> Bool {
+  charge.from <= credit.from < credit.until <= charge.until
+    and credit.amount <= charge.amount
+    and credit.amount.units * time.days_between(charge.from, charge.until)
+      <= charge.amount.units * time.days_between(credit.from, credit.until)
+}
+
+spec fn net_cents(entry: Entry) -> Int {
+  match entry {
+    :charge(item) => item.amount.units
+    :credit(item) => -item.amount.units
+  }
+}
+
+// Returns the share for the days from `date` on. Rounding down keeps a credit within its charge.
+fn Item.rest_from(self, date: Date) -> Item {
+  proved require @from <= date < @until
+  claim result.from == date and result.until == @until and is_fair_credit(result, self)
+
+  days_left = time.days_between(date, @until)
+  amount = @amount.mul_div(days_left, time.days_between(@from, @until), :floor)
+    else panic("a share is no more than the whole")
+  Item { from: date, until: @until, amount }
+}
+
+fn whole_period(period: Period, rate: Amount) -> Item {
+  Item { from: period.start, until: period.end, amount: rate }
+}
+
+// Nothing is charged until the first call of `invoice`.
+pub fn Ledger.new(period: Period) -> Ledger { Ledger { period, today: period.start } }
+
+// The first day that an invoice may charge for.
+pub fn Ledger.first_open_day(self) -> Date {
+  if @running is none { @today } else { @period.end }
+}
+
+// From `date` on, service costs `rate` a month, or stops if that's none.
+pub fn Ledger.change_rate(edit self, date: Date, rate: Amount?) {
+  require @today <= date < @period.end
+  claim if succeeds { (@running is none) == (rate is none) and @today == date }
+
+  @today = date
+  @credit_unused_days()
+  if rate is some(monthly) { @charge_remaining_days(monthly) }
+}
+
+fn Ledger.credit_unused_days(edit self) {
+  claim if succeeds { @running is none }
+
+  charge = @running else return
+  unused = charge.rest_from(@today)
+  @credit = add(@credit, unused.amount)
+  @running = none
+  @journal = proof_only(@journal + [:credit(unused)])
+}
+
+fn Ledger.charge_remaining_days(edit self, rate: Amount) {
+  proved require @running is none
+  claim if succeeds { @running is not none }
+
+  charge = whole_period(@period, rate).rest_from(@today)
+  @unbilled = add(@unbilled, charge.amount)
+  @running = charge
+  @journal = proof_only(@journal + [:charge(charge)])
+}
+
+// Charges for all of `period` in advance, unless `rate` is none, and settles what has built up.
+pub fn Ledger.invoice(edit self, period: Period, rate: Amount?) -> Totals {
+  require period.start >= @first_open_day()
+  claim if succeeds { @period == period and @today == period.start }
+  claim if succeeds { @amounts_due == old @amounts_due + [result.due] }
+  claim if succeeds {
+    result.due == result.renewal + result.part_period - result.credit_used
+  }
+
+  claim if succeeds {
+    result.credit_left == @credit == old @credit - result.credit_used
+  }
+
+  // Nobody is asked to pay while they still have credit.
+  claim if succeeds { result.due == 0 or result.credit_left == 0 }
+
+  renewal = rate else 0
+  part_period = @unbilled
+  charges = add(renewal, part_period)
+  credit_used = min(@credit, charges)
+  due = charges - credit_used
+
+  @period = period
+  @today = period.start
+  @running = rate.map(monthly => whole_period(period, monthly))
+  @unbilled = 0
+  @credit -= credit_used
+  if @running is some(charge) { @journal = proof_only(@journal + [:charge(charge)]) }
+  @amounts_due = proof_only(@amounts_due + [due])
+  Totals { renewal, part_period, credit_used, due, credit_left: @credit }
+}
+
+fn add(a: Money, b: Money) -> Money { a.checked_add(b) else fail AmountTooLarge {} }
