@@ -82,11 +82,10 @@ class Subscription:
         self.paused_until = until
 
     def resume(self, today):
-        if not self.paused or (self.paused_until is not None and self.paused_until < today):
+        self._end_pause_if_due(today)
+        if not self.paused:
             raise BillingError("not paused")
-        self.paused = False
-        self.paused_until = None
-        self._charge_rest(today)
+        self._end_pause(today)
 
     def renew(self):
         """Issues the invoice of the next billing date."""
@@ -116,7 +115,12 @@ class Subscription:
 
     def _end_pause_if_due(self, today):
         if self.paused_until is not None and self.paused_until <= today:
-            self.resume(self.paused_until)
+            self._end_pause(self.paused_until)
+
+    def _end_pause(self, today):
+        self.paused = False
+        self.paused_until = None
+        self._charge_rest(today)
 
     def _price_of_rest(self, today):
         days_left = (self.next_billing - today).days

@@ -68,3 +68,9 @@ test "Python's errors are failures" {
   account.apply(day("2026-04-02"), :add_users(1 << 60))
   expect account.renew() fails glue.LibraryError { .. }
 }
+
+test "a pause is already over on the day that it runs until" {
+  var account = invoiced_on("2026-04-01")
+  account.apply(day("2026-04-02"), :pause(day("2026-04-21")))
+  expect account.apply(day("2026-04-21"), :resume) fails glue.LibraryError { .. }
+}
