@@ -1,0 +1,118 @@
+// Compares the new rules with a model that has no charges or credits. It lives through one day at a
+// time, and adds up what each day's service is worth.
+import time { Date }
+import ./accounts { Account, Refusal }
+import ./billing { Amount, Change, Downgrade, Plan, Signup }
+import ./samples { day }
+
+// 28, 29, 30 and 31 all divide this, so nothing is rounded and the comparison is exact.
+const cents_per_tier = 377_580
+
+type Tier = Int where 0 <= it <= 4
+type Days = Int where 0 <= it <= 70
+type Step = wait(Days) | upgrade(Tier) | downgrade(Tier, Days) | add_user | pause(Days?) | resume
+
+fn plan(tier: Tier) -> Plan {
+  Plan { name: "{tier}", price: Amount.units(tier * cents_per_tier) }
+}
+
+fn later(date: Date, days: Int) -> Date { date.plus_days(days) else panic("a nearby date") }
+
+type Model {
+  signup_date: Date,
+  today: Date,
+  months: Int = 0,
+  tier: Tier = 2,
+  users: Int = 1,
+  pending: (Tier, Date)? = none,
+  service_from: Date,
+  cents_served: Int = 0,
+}
+
+fn Model.billing_date(self, months: Int) -> Date {
+  @signup_date.plus_months(months) else panic("a nearby date")
+}
+
+fn Model.is_paused(self) -> Bool { @today < @service_from }
+
+fn Model.monthly_cents(self) -> Int {
+  if @is_paused() { 0 } else { @tier * cents_per_tier * @users }
+}
+
+// Returns true if the new day is a billing date.
+fn Model.finish_day(edit self) -> Bool {
+  next_billing_date = @billing_date(@months + 1)
+  @cents_served += @monthly_cents() / time.days_between(@billing_date(@months), next_billing_date)
+  @today = later(@today, 1)
+  if @today < next_billing_date { return false }
+
+  @months += 1
+  if @pending is some((tier, date)) and date <= @today {
+    @tier = tier
+    @pending = none
+  }
+
+  true
+}
+
+// Returns the step as a change, and whether it was allowed.
+fn Model.try_change(edit self, step: Step) -> (Change, Bool) {
+  match step {
+    :wait(_) => panic("waiting isn't a change")
+    :upgrade(tier) => {
+      is_allowed = tier > @tier
+      if is_allowed {
+        @tier = tier
+        @pending = none
+      }
+
+      (:upgrade(plan(tier)), is_allowed)
+    }
+    :downgrade(tier, days) => {
+      not_before = later(@today, days)
+      if tier < @tier { @pending = (tier, not_before) }
+      (:downgrade(Downgrade { plan: plan(tier), not_before }), tier < @tier)
+    }
+    :add_user => {
+      @users += 1
+      (:add_users(1), true)
+    }
+    :pause(days) => {
+      until = days.map(count => later(@today, count))
+      is_allowed = not @is_paused() and days != 0
+      if is_allowed { @service_from = until else day("9999-12-31") }
+      (:pause(until), is_allowed)
+    }
+    :resume => {
+      is_allowed = @is_paused()
+      @service_from = @today
+      (:resume, is_allowed)
+    }
+  }
+}
+
+test "customers pay once for each day of service" (start: Days, steps: List<Step>) {
+  date = later(day("2027-12-29"), start)
+  var model = Model { signup_date: date, today: date, service_from: date }
+  var account = Account.open(Signup { customer: "acme", date, plan: plan(2), users: 1 })
+  var paid = account.renew().totals.due
+  for step in steps + [Step.wait(70)] {
+    if step is :wait(days) {
+      for _ in 0..days {
+        if not model.finish_day() { continue }
+        invoice = account.renew()
+        expect invoice.date == model.today
+        expect invoice.plan == "{model.tier}" and invoice.users == model.users
+
+        paid += invoice.totals.due
+        expect paid.units - invoice.totals.credit_left.units
+          == model.cents_served + model.monthly_cents()
+      }
+    } else {
+      (change, is_allowed) = model.try_change(step)
+      var was_accepted = true
+      account.apply(model.today, change) catch Refusal(_) { was_accepted = false }
+      expect was_accepted == is_allowed
+    }
+  }
+}
