@@ -20,6 +20,10 @@ pub type Change =
   | pause(until: Date?)  // `until` is the first day with service again.
   | resume
 
+// One customer's part of the log. Each `line` is a line number there.
+pub data History { line: Int, signup: Signup, operations: List<Operation> = [] }
+pub data Operation { line: Int, date: Date, change: Change }
+
 pub data Invoice { number: Text, date: Date, plan: Text, users: Users, totals: Totals }
 
 pub data Totals {

@@ -1,0 +1,131 @@
+import ./billing { Change, Downgrade }
+import ./legacy { Legacy }
+import ./samples { basic, business, day, downgrade_to, signup_on, team }
+
+// The signup is on line 2, as it would be below a header.
+fn history(signup_date: Str, changes: [(Str, Change)]) -> History {
+  var operations = List<Operation>()
+  for at, (date, change) in changes {
+    operations.push(Operation { line: at + 3, date: day(date), change })
+  }
+
+  History { line: 2, signup: signup_on(signup_date), operations }
+}
+
+fn difference(signup_date: Str, changes: [(Str, Change)]) -> Difference {
+  first_difference(history(signup_date, changes)) else panic("an invoice should differ")
+}
+
+test "a customer who never changes anything can move" {
+  expect first_difference(history("2028-01-31", [])) is none
+}
+
+test "new users cost the same in a 30-day period, but not in a 31-day one" {
+  expect first_difference(history("2026-04-01", [("2026-04-16", :add_users(2))])) is none
+  expect difference("2026-04-01", [("2026-05-16", :add_users(2))]).newer.number == "acme-2026-0003"
+}
+
+test "a difference is found years ahead, and traced to the operation that caused it" {
+  found = difference("2026-04-01", [
+    ("2026-04-02", downgrade_to(basic, "2031-03-15")),
+    ("2026-04-16", :upgrade(business)),
+    ("2026-06-16", :add_users(1)),
+  ])
+  expect found.newer.date == day("2031-04-01") and found.since?.line == 4
+  expect found.older.plan == "basic" and found.newer.plan == "business"
+}
+
+test "the end of a long pause is foreseen" {
+  found = difference("2026-04-01", [("2026-04-16", :pause(day("2029-02-15")))])
+  expect found.newer.date == day("2029-03-01")
+  expect found.older.totals.part_period == 14 and found.newer.totals.part_period == 15
+}
+
+test "credit that differs holds a customer back, though nothing is due" {
+  found = difference("2026-01-01", [("2026-01-16", :pause(none))])
+  expect found.older.totals.credit_left == 16 and found.newer.totals.credit_left == 15.48
+}
+
+test "a difference that's undone before its invoice doesn't count" {
+  undone = history("2026-04-01", [
+    ("2026-04-02", downgrade_to(basic, "2026-09-01")),
+    ("2026-04-16", :upgrade(business)),
+    ("2026-08-31", downgrade_to(team, "2026-08-31")),
+  ])
+  expect first_difference(undone) is none
+}
+
+test "a difference keeps its cause while an earlier one comes and goes" {
+  found = difference("2026-04-01", [
+    ("2026-04-02", downgrade_to(basic, "2027-01-01")),
+    ("2026-04-16", :upgrade(business)),
+    ("2026-06-01", :pause(day("2026-07-10"))),
+    ("2026-06-16", :resume),
+  ])
+  expect found.newer.date == day("2027-01-01") and found.since?.line == 4
+}
+
+test "an issued invoice decides, even if a later operation suits only one side" {
+  found = difference("2026-04-01", [
+    ("2026-04-02", downgrade_to(basic, "2026-04-02")),
+    ("2026-04-16", :upgrade(business)),
+    ("2026-05-01", :upgrade(business)),
+  ])
+  expect found.newer.date == day("2026-05-01") and found.since?.line == 4
+}
+
+test "a refused operation or a wrong calendar gives no verdict" {
+  expect first_difference(history("2026-04-01", [("2026-04-02", :resume)])) fails Stopped {
+    line: 3,
+    reason: "the subscription isn't paused",
+  }
+
+  Legacy.next_billing_date.answer_next(day("2026-05-02"))
+  expect first_difference(history("2026-04-01", [])) fails Stopped {
+    line: 2,
+    reason: "the older calendar is wrong: it bills on 2026-05-02 after 2026-04-01",
+  }
+}
+
+type Gap = Int where 0 <= it <= 45
+type Notice = Int where 1 <= it <= 600
+type PlanIndex = Int where 0 <= it <= 2
+type Step = upgrade(PlanIndex) | downgrade(PlanIndex, Notice) | add_user | pause(Notice?) | resume
+
+fn later(date: Date, days: Int) -> Date { date.plus_days(days) else panic("a nearby date") }
+
+fn Step.change(self, date: Date) -> Change {
+  plans = [basic, team, business]
+  match self {
+    :upgrade(at) => :upgrade(plans[at])
+    :downgrade(at, days) => :downgrade(Downgrade { plan: plans[at], not_before: later(date, days) })
+    :add_user => :add_users(1)
+    :pause(days) => :pause(days.map(count => later(date, count)))
+    :resume => :resume
+  }
+}
+
+// Both sides' invoices, with no copies and no looking ahead.
+type PlainRun { older: OldAccount, newer: Account, invoices: List<(Invoice, Invoice)> = [] }
+
+fn PlainRun.wait_until(edit self, date: Date) {
+  while @newer.next_billing_date() <= date { @invoices.push((@older.renew(), @newer.renew())) }
+}
+
+test "the verdict is what five more years of real invoices would show" (steps: List<(Gap, Step)>) {
+  var log = history("2026-04-01", []), date = log.signup.date
+  var run = PlainRun { older: OldAccount.open(log.signup), newer: Account.open(log.signup) }
+  for line, (gap, step) in steps {
+    date = later(date, gap)
+    run.wait_until(date)
+    change = step.change(date)
+    run.newer.apply(date, change) catch accounts.Refusal(_) { continue }
+    log.operations.push(Operation { line, date, change })
+    if run.invoices.any(((older, newer)) => older != newer) { break }
+    run.older.apply(date, change)
+  }
+
+  run.wait_until(later(date, 5 * 365))
+  expect first_difference(log).map(found => (found.older, found.newer))
+    == run.invoices.first_where(((older, newer)) => older != newer)
+}
