@@ -1,0 +1,75 @@
+import ./samples { business, basic, day, downgrade_to, signup_on }
+
+const price_list = "plan,price\nbasic,9\nteam,30.00\nbusiness,62.00\n"
+const opening = "date,customer,action,plan,users,until\n2026-04-01,acme,subscribe,team,1,\n"
+const every_action = """
+  2026-04-02,acme,downgrade,basic,,
+  2026-03-01,bolt,subscribe,basic,7,
+  2026-04-02,acme,downgrade,basic,,2026-08-01
+  2026-04-03,acme,upgrade,business,,
+  2026-04-04,acme,add_users,,3,
+  2026-04-05,acme,pause,,,2026-05-05
+  2026-04-06,acme,resume,,,
+  """
+
+test "rows are grouped by customer" {
+  histories = read_log(opening + every_action, read_plans(price_list))
+  expect histories.map(history => history.line) == [2, 4]
+  expect histories[0].signup == signup_on("2026-04-01")
+  expect histories[0].operations.map(operation => operation.line) == [3, 5, 6, 7, 8, 9]
+  expect histories[0].operations.map(operation => operation.change) == [
+    downgrade_to(basic, "2026-04-02"),
+    downgrade_to(basic, "2026-08-01"),
+    :upgrade(business),
+    :add_users(3),
+    :pause(day("2026-05-05")),
+    :resume,
+  ]
+}
+
+fn complaint(plans: Str, log: Str) -> Text {
+  _ = read_log(log, read_plans(plans)) catch e { return "{e}" }
+  ""
+}
+
+test "a bad row in the log is refused with its line" {
+  for (row, reason) in [
+    ("2026-04-02,acme,subscribe,team,1,", "acme has already subscribed"),
+    ("2026-04-02,bolt,resume,,,", "bolt hasn't subscribed"),
+    ("2026-03-31,acme,pause,,,", "acme's rows aren't in date order: this follows 2026-04-01"),
+    ("2026-04-02,acme,upgrade,,,", "upgrade needs a plan"),
+    ("2026-04-02,acme,upgrade,gold,,", "there's no plan named gold"),
+    ("2026-04-02,acme,add_users,,,", "add_users needs a number of users"),
+    ("2026-04-02,acme,upgrade,business,,2026-05-01", "upgrade doesn't use the until column"),
+    ("2026-04-02,acme,upgrade,business,2,", "upgrade doesn't use the users column"),
+    ("2026-04-02,acme,resume,team,,", "resume doesn't use the plan column"),
+  ] {
+    expect complaint(price_list, opening + row) == "line 3: {reason}"
+  }
+}
+
+test "a cell that doesn't fit is refused with its column" {
+  for (row, column) in [
+    ("2026-04-31,acme,pause,,,", "date"),
+    ("2026-04-02,\"a\nb\",subscribe,team,1,", "customer"),
+    ("2026-04-02,acme,cancel,,,", "action"),
+    ("2026-04-02,acme,add_users,,0,", "users"),
+  ] {
+    expect complaint(price_list, opening + row).contains(column)
+  }
+}
+
+expect complaint(price_list, "") == "line 1: there's no date column"
+expect complaint(opening, price_list) == "line 1: there's no price column"
+expect complaint(price_list + "team,31", opening) == "line 5: team is listed twice"
+
+test "a price is a whole number of cents, and isn't negative" {
+  expect read_plans("plan,price\nteam,{each("-1", "0.001", "")}") fails csv.RecordError { .. }
+}
+
+test "a damaged log doesn't cause a panic" (position: u16, new_byte: u8?) {
+  var log = concat([opening, every_action])
+  at = Int(position) % log.size
+  if new_byte is some(byte) { log[at] = byte } else { log.truncate(at) }
+  _ = complaint(price_list, log.utf8_lossy())
+}
