@@ -52,7 +52,18 @@ table Action | takes_plan: Bool | takes_users: Bool | takes_until: Bool {
   resume     | false            | false             | false
 }
 
-data LogRow { date: Date, customer: Name, action: Action, plan: Text?, users: Users?, until: Date? }
+// Python's dates have no year 0.
+type LogDate = Date where it.year >= 1, "can't be in the year 0"
+
+data LogRow {
+  date: LogDate,
+  customer: Name,
+  action: Action,
+  plan: Text?,
+  users: Users?,
+  until: LogDate?,
+}
+
 LogRow is csv.Csv
 
 data Mistake { reason: Text }

@@ -51,6 +51,8 @@ test "a bad row in the log is refused with its line" {
 test "a cell that doesn't fit is refused with its column" {
   for (row, column) in [
     ("2026-04-31,acme,pause,,,", "date"),
+    ("0000-01-01,bolt,subscribe,team,1,", "date"),
+    ("2026-04-02,acme,downgrade,basic,,0000-01-01", "until"),
     ("2026-04-02,\"a\nb\",subscribe,team,1,", "customer"),
     ("2026-04-02,acme,cancel,,,", "action"),
     ("2026-04-02,acme,add_users,,0,", "users"),
