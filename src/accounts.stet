@@ -60,6 +60,11 @@ pub fn Account.apply(edit self, date: Date, change: Change) {
     }
   }
 
+  // Neither a pause nor a pending downgrade can block an upgrade.
+  claim if change is :upgrade(plan) and plan.price > old @plan.price {
+    succeeds or fails AmountTooLarge
+  }
+
   claim @billing_day() == old @billing_day()
 
   if @status is :paused(some(until)) and until <= date { @resume(until) }

@@ -34,6 +34,7 @@ pub type Ledger {
   // Every charge and credit has either reached the invoices once, or is waiting for the next.
   claim @journal.sum(entry => net_cents(entry))
     == @amounts_due.sum(due => due.units) + @unbilled.units - @credit.units
+  // The rules above rest on these: from today on, only the running charge pays for any day.
   claim @period.start <= @today < @period.end
   claim every day: Date {
     if day >= @today {
@@ -72,6 +73,10 @@ spec fn net_cents(entry: Entry) -> Int {
 fn Item.rest_from(self, date: Date) -> Item {
   proved require @from <= date < @until
   claim result.from == date and result.until == @until and is_fair_credit(result, self)
+
+  // Rounding takes off less than a cent.
+  claim (result.amount.units + 1) * time.days_between(@from, @until)
+    > @amount.units * time.days_between(date, @until)
 
   days_left = time.days_between(date, @until)
   amount = @amount.mul_div(days_left, time.days_between(@from, @until), :floor)
@@ -124,6 +129,7 @@ fn Ledger.charge_remaining_days(edit self, rate: Amount) {
 // Charges for all of `period` in advance, unless `rate` is none, and settles what has built up.
 pub fn Ledger.invoice(edit self, period: Period, rate: Amount?) -> Totals {
   require period.start >= @first_open_day()
+  claim fails == ((rate else 0).units + old @unbilled.units > Int.max_value())
   claim if succeeds { @period == period and @today == period.start }
   claim if succeeds { @amounts_due == old @amounts_due + [result.due] }
   claim if succeeds {
