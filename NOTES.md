@@ -17,3 +17,23 @@
 5. Every charge and credit reaches the invoices exactly once.
 6. Nobody is cleared to move if one of their invoices would change.
 7. Looking ahead never changes an account.
+
+## Other rules
+- A renewal comes before the operations dated that day, so a downgrade made on a billing date waits a
+  month. Operations on one day go in the order of their rows.
+- A mid-period change credits the rest of the period at the old rate and charges it at the new one,
+  from the day of the change. Both reach the next renewal's invoice, and there's no invoice between.
+- Part-period charges and credits are each rounded down to a cent, so pausing and resuming on one day
+  can cost a cent.
+- Credit pays later invoices until it's used up. It's never paid out, and never expires.
+- A new downgrade replaces a pending one. New users and pauses leave it pending, and it can take
+  effect during a pause.
+- A pause is already over on its `until` date. One with no `until` is forecast to last forever.
+- An upgrade that doesn't cost more, a downgrade that doesn't cost less, a pause during a pause or
+  that doesn't end after it starts, and a resume outside a pause are refused.
+- One bad row or refused operation stops the whole run, and names its line. So does an amount that
+  doesn't fit in 64 bits of cents, or a forecast that runs past the year 9999.
+- Once an issued invoice differs, that customer's later rows are read but not applied, since the two
+  sides may be on different plans.
+- The report names the operation since which that invoice has differed in every forecast.
+- A customer subscribes once. Names of customers and plans are compared exactly, case included.
