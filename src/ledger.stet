@@ -9,8 +9,11 @@ pub AmountTooLarge is Shown {
   fn text(self) -> Text { "an amount is too large" }
 }
 
+// What all of a period would cost.
+data Price { period: Period, rate: Amount }
+
 // An amount for the days from `from` up to, but not including, `until`.
-data Item { from: Date, until: Date, amount: Amount }
+data Item { from: Date, until: Date, amount: Amount, price: ProofOnly<Price> }
 
 type Entry = charge(Item) | credit(Item)
 
@@ -30,6 +33,10 @@ pub type Ledger {
     if entry is :credit(credit) {
       at > 0 and @journal[at - 1] is :charge(charge) and is_fair_credit(credit, charge)
     }
+  }
+  // Each charge is its days' share of the price of their period, rounded down to a cent.
+  claim every entry in @journal {
+    if entry is :charge(charge) { is_fair_charge(charge) }
   }
   // Every charge and credit has either reached the invoices once, or is waiting for the next.
   claim @journal.sum(entry => net_cents(entry))
@@ -54,13 +61,24 @@ spec fn times_billed(journal: [Entry], day: Date) -> Int {
   })
 }
 
-// The credit is for days that the charge covered, and for no more a day than they cost.
+// `cents` is `days` out of `all_days` of `whole`. It's never more, and less than a cent short.
+spec fn is_share(cents: Int, whole: Amount, days: Int, all_days: Int) -> Bool {
+  cents <= whole.units and cents * all_days <= whole.units * days < (cents + 1) * all_days
+}
+
+spec fn is_fair_charge(charge: Item) -> Bool {
+  period = charge.price.period
+  period.start <= charge.from < charge.until <= period.end
+    and is_share(charge.amount.units, charge.price.rate, charge.days(), period.days())
+}
+
+// The credit is for days that the charge covered, and is their share of it.
 spec fn is_fair_credit(credit: Item, charge: Item) -> Bool {
   charge.from <= credit.from < credit.until <= charge.until
-    and credit.amount <= charge.amount
-    and credit.amount.units * time.days_between(charge.from, charge.until)
-      <= charge.amount.units * time.days_between(credit.from, credit.until)
+    and is_share(credit.amount.units, charge.amount, credit.days(), charge.days())
 }
+
+spec fn Item.days(self) -> Int { time.days_between(@from, @until) }
 
 spec fn net_cents(entry: Entry) -> Int {
   match entry {
@@ -73,19 +91,21 @@ spec fn net_cents(entry: Entry) -> Int {
 fn Item.rest_from(self, date: Date) -> Item {
   proved require @from <= date < @until
   claim result.from == date and result.until == @until and is_fair_credit(result, self)
-
-  // Rounding takes off less than a cent.
-  claim (result.amount.units + 1) * time.days_between(@from, @until)
-    > @amount.units * time.days_between(date, @until)
+  claim result.price == @price
 
   days_left = time.days_between(date, @until)
   amount = @amount.mul_div(days_left, time.days_between(@from, @until), :floor)
     else panic("a share is no more than the whole")
-  Item { from: date, until: @until, amount }
+  Item { from: date, until: @until, amount, price: @price }
 }
 
 fn whole_period(period: Period, rate: Amount) -> Item {
-  Item { from: period.start, until: period.end, amount: rate }
+  Item {
+    from: period.start,
+    until: period.end,
+    amount: rate,
+    price: proof_only(Price { period, rate }),
+  }
 }
 
 // Nothing is charged until the first call of `invoice`.
@@ -100,6 +120,20 @@ pub fn Ledger.first_open_day(self) -> Date {
 pub fn Ledger.change_rate(edit self, date: Date, rate: Amount?) {
   require @today <= date < @period.end
   claim if succeeds { (@running is none) == (rate is none) and @today == date }
+
+  // The next invoice charges for just the days that are left, and credits what they had cost.
+  spec days_left = time.days_between(date, old @period.end)
+  claim if succeeds {
+    is_share(@unbilled.units - old @unbilled.units, rate else 0, days_left, @period.days())
+  }
+
+  claim if succeeds {
+    if old @running is some(charge) {
+      is_share(@credit.units - old @credit.units, charge.amount, days_left, charge.days())
+    } else {
+      @credit == old @credit
+    }
+  }
 
   @today = date
   @credit_unused_days()
@@ -132,6 +166,10 @@ pub fn Ledger.invoice(edit self, period: Period, rate: Amount?) -> Totals {
   claim fails == ((rate else 0).units + old @unbilled.units > Int.max_value())
   claim if succeeds { @period == period and @today == period.start }
   claim if succeeds { @amounts_due == old @amounts_due + [result.due] }
+  claim if succeeds {
+    result.renewal == (rate else 0) and result.part_period == old @unbilled and @unbilled == 0
+  }
+
   claim if succeeds {
     result.due == result.renewal + result.part_period - result.credit_used
   }

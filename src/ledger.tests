@@ -16,6 +16,13 @@ test "half of February costs half a month" {
     == Totals { renewal: 62, part_period: 31, credit_used: 15, due: 78, credit_left: 0 }
 }
 
+test "the last day of a period costs one day, rounded down" {
+  var ledger = invoiced_on("2026-01-31", 10)
+  ledger.change_rate(day("2026-02-27"), 19.99)
+  expect ledger.renew(19.99)
+    == Totals { renewal: 19.99, part_period: 0.71, credit_used: 0.35, due: 20.35, credit_left: 0 }
+}
+
 test "31 unused days earn just what the month cost" {
   var ledger = invoiced_on("2026-01-01", 30)
   ledger.change_rate(day("2026-01-01"), none)

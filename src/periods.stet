@@ -16,6 +16,8 @@ pub type Period {
   // No month is skipped or repeated.
   claim @end.year * 12 + @end.month == @start.year * 12 + @start.month + 1
 
+pub spec fn Period.days(self) -> Int { time.days_between(@start, @end) }
+
 pub data WrongBillingDate { after: Date, given: Date }
 
 pub WrongBillingDate is Shown {
