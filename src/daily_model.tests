@@ -5,20 +5,17 @@ import ./accounts { Account, Refusal }
 import ./billing { Amount, Change, Downgrade, Plan, Signup }
 import ./samples { day }
 
-// 28, 29, 30 and 31 all divide this, so nothing is rounded and the comparison is exact.
-const cents_per_tier = 377_580
+// 28, 29, 30 and 31 all divide this, so the model never has to round.
+const parts_per_cent = 377_580
 
 type Tier = Int where 0 <= it <= 4
 type Days = Int where 0 <= it <= 70
 type Step = wait(Days) | upgrade(Tier) | downgrade(Tier, Days) | add_user | pause(Days?) | resume
 
-fn plan(tier: Tier) -> Plan {
-  Plan { name: "{tier}", price: Amount.units(tier * cents_per_tier) }
-}
-
 fn later(date: Date, days: Int) -> Date { date.plus_days(days) else panic("a nearby date") }
 
 type Model {
+  cents_per_tier: Int,
   signup_date: Date,
   today: Date,
   months: Int = 0,
@@ -26,7 +23,12 @@ type Model {
   users: Int = 1,
   pending: (Tier, Date)? = none,
   service_from: Date,
-  cents_served: Int = 0,
+  parts_served: Int = 0,
+  rate_changes: Int = 0,  // This counts from the last invoice.
+}
+
+fn Model.plan(self, tier: Tier) -> Plan {
+  Plan { name: "{tier}", price: Amount.units(tier * @cents_per_tier) }
 }
 
 fn Model.billing_date(self, months: Int) -> Date {
@@ -35,16 +37,19 @@ fn Model.billing_date(self, months: Int) -> Date {
 
 fn Model.is_paused(self) -> Bool { @today < @service_from }
 
-fn Model.monthly_cents(self) -> Int {
-  if @is_paused() { 0 } else { @tier * cents_per_tier * @users }
+fn Model.monthly_parts(self) -> Int {
+  if @is_paused() { 0 } else { @tier * @cents_per_tier * @users * parts_per_cent }
 }
 
 // Returns true if the new day is a billing date.
 fn Model.finish_day(edit self) -> Bool {
   next_billing_date = @billing_date(@months + 1)
-  @cents_served += @monthly_cents() / time.days_between(@billing_date(@months), next_billing_date)
+  @parts_served += @monthly_parts() / time.days_between(@billing_date(@months), next_billing_date)
   @today = later(@today, 1)
-  if @today < next_billing_date { return false }
+  if @today < next_billing_date {
+    if @today == @service_from { @rate_changes += 1 }
+    return false
+  }
 
   @months += 1
   if @pending is some((tier, date)) and date <= @today {
@@ -66,12 +71,12 @@ fn Model.try_change(edit self, step: Step) -> (Change, Bool) {
         @pending = none
       }
 
-      (:upgrade(plan(tier)), is_allowed)
+      (:upgrade(@plan(tier)), is_allowed)
     }
     :downgrade(tier, days) => {
       not_before = later(@today, days)
       if tier < @tier { @pending = (tier, not_before) }
-      (:downgrade(Downgrade { plan: plan(tier), not_before }), tier < @tier)
+      (:downgrade(Downgrade { plan: @plan(tier), not_before }), tier < @tier)
     }
     :add_user => {
       @users += 1
@@ -91,11 +96,14 @@ fn Model.try_change(edit self, step: Step) -> (Change, Bool) {
   }
 }
 
-test "customers pay once for each day of service" (start: Days, steps: List<Step>) {
+// How far one invoice is from what the model says that it should come to.
+data Discrepancy { parts_overpaid: Int, rate_changes: Int }
+
+fn discrepancies(cents_per_tier: Int, start: Days, steps: List<Step>) -> List<Discrepancy> {
   date = later(day("2027-12-29"), start)
-  var model = Model { signup_date: date, today: date, service_from: date }
-  var account = Account.open(Signup { customer: "acme", date, plan: plan(2), users: 1 })
-  var paid = account.renew().totals.due
+  var model = Model { cents_per_tier, signup_date: date, today: date, service_from: date }
+  var account = Account.open(Signup { customer: "acme", date, plan: model.plan(2), users: 1 })
+  var paid = account.renew().totals.due, overpaid_before = 0, found = List<Discrepancy>()
   for step in steps + [Step.wait(70)] {
     if step is :wait(days) {
       for _ in 0..days {
@@ -105,14 +113,34 @@ test "customers pay once for each day of service" (start: Days, steps: List<Step
         expect invoice.plan == "{model.tier}" and invoice.users == model.users
 
         paid += invoice.totals.due
-        expect paid.units - invoice.totals.credit_left.units
-          == model.cents_served + model.monthly_cents()
+        overpaid = (paid.units - invoice.totals.credit_left.units) * parts_per_cent
+          - (model.parts_served + model.monthly_parts())
+        rate_changes = replace(edit model.rate_changes, 0)
+        found.push(Discrepancy { parts_overpaid: overpaid - overpaid_before, rate_changes })
+        overpaid_before = overpaid
       }
     } else {
       (change, is_allowed) = model.try_change(step)
       var was_accepted = true
       account.apply(model.today, change) catch Refusal(_) { was_accepted = false }
       expect was_accepted == is_allowed
+      if is_allowed and step is not :downgrade(_, _) { model.rate_changes += 1 }
     }
+  }
+
+  found
+}
+
+// At these prices each day costs whole cents, so the comparison is exact.
+test "customers pay once for each day of service" (start: Days, steps: List<Step>) {
+  for invoice in discrepancies(parts_per_cent, start, steps) { expect invoice.parts_overpaid == 0 }
+}
+
+type Cents = Int where 1 <= it <= 100_000
+
+test "each change is rounded by less than a cent" (price: Cents, start: Days, steps: List<Step>) {
+  for invoice in discrepancies(price, start, steps) {
+    expect invoice.parts_overpaid == 0
+      or invoice.parts_overpaid.abs() < invoice.rate_changes * parts_per_cent
   }
 }
