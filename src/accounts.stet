@@ -7,15 +7,18 @@ import ./periods { Period }
 
 type Status = active | paused(until: Date?)
 
-pub type Account {
-  customer: Text,
-  plan: Plan,
-  users: Users,
-  status: Status = :active,
-  pending: Downgrade? = none,
-  invoice_count: Int = 0,
-  ledger: Ledger,
-}
+// What the customer has asked for so far.
+data Terms { plan: Plan, users: Users, status: Status = :active, pending: Downgrade? = none }
+
+pub type Account { customer: Text, terms: Terms, invoice_count: Size = 0, ledger: Ledger }
+  // From the first invoice on, the ledger charges for the current plan and users, unless paused.
+  claim if @invoice_count == 0 {
+    @ledger.rate() is none and @terms.status is :active
+  } else if @terms.status is :paused(_) {
+    @ledger.rate() is none
+  } else {
+    @ledger.rate() is some(rate) and rate.units == @terms.plan.price.units * @terms.users
+  }
 
 pub table Refusal     | message: Str {
   not_an_upgrade      | "an upgrade needs a plan that costs more than the current one"
@@ -35,8 +38,7 @@ pub fn Account.open(signup: Signup) -> Account {
 
   Account {
     customer: signup.customer,
-    plan: signup.plan,
-    users: signup.users,
+    terms: Terms { plan: signup.plan, users: signup.users },
     ledger: Ledger.new(Period.first(signup.date)),
   }
 }
@@ -54,40 +56,68 @@ pub fn Account.apply(edit self, date: Date, change: Change) {
   // A later upgrade cancels a pending downgrade, and only another downgrade replaces one.
   claim if succeeds {
     match change {
-      :upgrade(plan) => @plan == plan and @pending is none
-      :downgrade(downgrade) => @plan == old @plan and @pending == downgrade
-      else => @plan == old @plan and @pending == old @pending
+      :upgrade(plan) => @terms.plan == plan and @terms.pending is none
+      :downgrade(downgrade) => @terms.plan == old @terms.plan and @terms.pending == downgrade
+      else => @terms.plan == old @terms.plan and @terms.pending == old @terms.pending
     }
   }
 
   // Neither a pause nor a pending downgrade can block an upgrade.
-  claim if change is :upgrade(plan) and plan.price > old @plan.price {
+  claim if change is :upgrade(plan) and plan.price > old @terms.plan.price {
     succeeds or fails AmountTooLarge
   }
 
   claim @billing_day() == old @billing_day()
 
-  if @status is :paused(some(until)) and until <= date { @resume(until) }
-  if @refusal(date, change) is some(reason) { fail reason }
+  if @terms.pause_end() is some(until) and until <= date { @resume(until) }
+  if @terms.refusal(date, change) is some(reason) { fail reason }
 
-  match change {
-    :upgrade(plan) => {
-      @plan = plan
-      @pending = none
-    }
-    :downgrade(downgrade) => {
-      @pending = downgrade
-      return  // The rate stays as it is until a renewal.
-    }
-    :add_users(count) => @users = @users.checked_add(count) else fail AmountTooLarge {}
-    :pause(until) => @status = :paused(until)
-    :resume => @status = :active
-  }
-
-  @ledger.change_rate(date, @rate())
+  // A downgrade leaves the rate as it is until a renewal.
+  terms = @terms.after(change)
+  if change is not :downgrade(_) { @ledger.change_rate(date, terms.rate()) }
+  @terms = terms
 }
 
-fn Account.refusal(self, date: Date, change: Change) -> Refusal? {
+// Issues the invoice of the next billing date.
+pub fn Account.renew(edit self) -> Invoice {
+  claim if succeeds {
+    result.date == old @next_billing_date() and result.plan == @terms.plan.name
+  }
+
+  // A renewal changes the plan only for a downgrade that's still pending, and whose time has come.
+  claim if succeeds {
+    if old @terms.pending is some(downgrade) and downgrade.not_before <= result.date {
+      @terms.plan == downgrade.plan and @terms.pending is none
+    } else {
+      @terms.plan == old @terms.plan and @terms.pending == old @terms.pending
+    }
+  }
+
+  claim @billing_day() == old @billing_day()
+
+  period = if @invoice_count == 0 { @ledger.period } else { @ledger.period.next() }
+  date = period.start
+
+  // A pause that ends on a billing date leaves no part of a period to charge for.
+  if @terms.pause_end() is some(until) and until < date { @resume(until) }
+
+  terms = @terms.renewed(date)
+  totals = @ledger.invoice(period, terms.rate())
+  @terms = terms
+  @invoice_count += 1
+  number = Legacy.invoice_number(@customer, date, @invoice_count)
+  Invoice { number, date, plan: @terms.plan.name, users: @terms.users, totals }
+}
+
+fn Account.resume(edit self, date: Date) {
+  proved require @terms.status is :paused(_)
+
+  terms = @terms.after(:resume)
+  @ledger.change_rate(date, terms.rate())
+  @terms = terms
+}
+
+fn Terms.refusal(self, date: Date, change: Change) -> Refusal? {
   match change {
     :upgrade(plan) if plan.price <= @plan.price => :not_an_upgrade
     :downgrade(downgrade) if downgrade.plan.price >= @plan.price => :not_a_downgrade
@@ -98,46 +128,36 @@ fn Account.refusal(self, date: Date, change: Change) -> Refusal? {
   }
 }
 
-// Issues the invoice of the next billing date.
-pub fn Account.renew(edit self) -> Invoice {
-  claim if succeeds {
-    result.date == old @next_billing_date() and result.plan == @plan.name
-  }
-
-  // A renewal changes the plan only for a downgrade that's still pending, and whose time has come.
-  claim if succeeds {
-    if old @pending is some(downgrade) and downgrade.not_before <= result.date {
-      @plan == downgrade.plan and @pending is none
-    } else {
-      @plan == old @plan and @pending == old @pending
+fn Terms.after(self, change: Change) -> Terms {
+  match change {
+    :upgrade(plan) => Terms { ..self, plan, pending: none }
+    :downgrade(downgrade) => Terms { ..self, pending: downgrade }
+    :add_users(count) => Terms {
+      ..self,
+      users: @users.checked_add(count) else fail AmountTooLarge {},
     }
+    :pause(until) => Terms { ..self, status: :paused(until) }
+    :resume => Terms { ..self, status: :active }
   }
-
-  claim @billing_day() == old @billing_day()
-
-  period = if @invoice_count == 0 { @ledger.period } else { @ledger.period.next() }
-  date = period.start
-  if @status is :paused(some(until)) and until <= date { @resume(until) }
-  if @pending is some(downgrade) and downgrade.not_before <= date {
-    @plan = downgrade.plan
-    @pending = none
-  }
-
-  totals = @ledger.invoice(period, @rate())
-  @invoice_count += 1
-  number = Legacy.invoice_number(@customer, date, @invoice_count)
-  Invoice { number, date, plan: @plan.name, users: @users, totals }
 }
 
-fn Account.resume(edit self, date: Date) {
-  @status = :active
+fn Terms.renewed(self, date: Date) -> Terms {
+  var terms = self
+  if @pause_end() is some(until) and until <= date { terms.status = :active }
+  if @pending is some(downgrade) and downgrade.not_before <= date {
+    terms.plan = downgrade.plan
+    terms.pending = none
+  }
 
-  // A pause that ends on a billing date leaves no part of a period to charge for.
-  if date < @ledger.period.end { @ledger.change_rate(date, @rate()) }
+  terms
+}
+
+fn Terms.pause_end(self) -> Date? {
+  if @status is :paused(until) { until } else { none }
 }
 
 // What a month costs, or none during a pause.
-fn Account.rate(self) -> Amount? {
+fn Terms.rate(self) -> Amount? {
   if @status is :paused(_) { return none }
   Amount.units(@plan.price.units.checked_mul(@users) else fail AmountTooLarge {})
 }

@@ -56,3 +56,10 @@ test "changes that make no sense are refused" {
   account.apply(date, :pause(none))
   expect account.apply(date, :pause(none)) fails Refusal.already_paused
 }
+
+test "a change that's too large to bill isn't half made" {
+  var account = invoiced_on("2026-04-01")
+  expect account.apply(day("2026-04-16"), :add_users(1 << 60)) fails AmountTooLarge {}
+  invoice = account.renew()
+  expect invoice.users == 1 and invoice.totals.due == 30
+}

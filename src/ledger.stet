@@ -111,6 +111,11 @@ fn whole_period(period: Period, rate: Amount) -> Item {
 // Nothing is charged until the first call of `invoice`.
 pub fn Ledger.new(period: Period) -> Ledger { Ledger { period, today: period.start } }
 
+// The monthly rate that the rest of the period has been charged at, or none if it hasn't been.
+pub spec fn Ledger.rate(self) -> Amount? {
+  if @running is some(charge) { charge.price.rate } else { none }
+}
+
 // The first day that an invoice may charge for.
 pub fn Ledger.first_open_day(self) -> Date {
   if @running is none { @today } else { @period.end }
@@ -119,7 +124,7 @@ pub fn Ledger.first_open_day(self) -> Date {
 // From `date` on, service costs `rate` a month, or stops if that's none.
 pub fn Ledger.change_rate(edit self, date: Date, rate: Amount?) {
   require @today <= date < @period.end
-  claim if succeeds { (@running is none) == (rate is none) and @today == date }
+  claim if succeeds { @rate() == rate and @today == date } else { identical(self, old self) }
 
   // The next invoice charges for just the days that are left, and credits what they had cost.
   spec days_left = time.days_between(date, old @period.end)
@@ -135,36 +140,28 @@ pub fn Ledger.change_rate(edit self, date: Date, rate: Amount?) {
     }
   }
 
+  unused = @running.map(charge => charge.rest_from(date))
+  remaining = rate.map(monthly => whole_period(@period, monthly).rest_from(date))
+  credit = add(@credit, unused?.amount else 0)
+  unbilled = add(@unbilled, remaining?.amount else 0)
+
   @today = date
-  @credit_unused_days()
-  if rate is some(monthly) { @charge_remaining_days(monthly) }
-}
-
-fn Ledger.credit_unused_days(edit self) {
-  claim if succeeds { @running is none }
-
-  charge = @running else return
-  unused = charge.rest_from(@today)
-  @credit = add(@credit, unused.amount)
-  @running = none
-  @journal = proof_only(@journal + [:credit(unused)])
-}
-
-fn Ledger.charge_remaining_days(edit self, rate: Amount) {
-  proved require @running is none
-  claim if succeeds { @running is not none }
-
-  charge = whole_period(@period, rate).rest_from(@today)
-  @unbilled = add(@unbilled, charge.amount)
-  @running = charge
-  @journal = proof_only(@journal + [:charge(charge)])
+  @running = remaining
+  @credit = credit
+  @unbilled = unbilled
+  if unused is some(item) { @journal = proof_only(@journal + [:credit(item)]) }
+  if remaining is some(item) { @journal = proof_only(@journal + [:charge(item)]) }
 }
 
 // Charges for all of `period` in advance, unless `rate` is none, and settles what has built up.
 pub fn Ledger.invoice(edit self, period: Period, rate: Amount?) -> Totals {
   require period.start >= @first_open_day()
   claim fails == ((rate else 0).units + old @unbilled.units > Int.max_value())
-  claim if succeeds { @period == period and @today == period.start }
+  claim if fails { identical(self, old self) }
+  claim if succeeds {
+    @period == period and @today == period.start and @rate() == rate
+  }
+
   claim if succeeds { @amounts_due == old @amounts_due + [result.due] }
   claim if succeeds {
     result.renewal == (rate else 0) and result.part_period == old @unbilled and @unbilled == 0

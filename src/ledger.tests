@@ -51,3 +51,11 @@ test "an invoice that's too large to hold is refused" {
   ledger.change_rate(day("2026-04-16"), largest)
   expect ledger.renew(largest) fails AmountTooLarge {}
 }
+
+test "a charge that's too large to hold leaves no credit behind" {
+  largest = Money.units(Int.max_value())
+  var ledger = invoiced_on("2026-04-01", 30)
+  ledger.change_rate(day("2026-04-01"), 60)
+  expect ledger.change_rate(day("2026-04-01"), largest) fails AmountTooLarge {}
+  expect ledger.renew(60).credit_used == 30
+}
