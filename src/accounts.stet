@@ -19,6 +19,32 @@ pub type Account { customer: Text, terms: Terms, invoice_count: Size = 0, ledger
   } else {
     @ledger.rate() is some(rate) and rate.units == @terms.plan.price.units * @terms.users
   }
+  // An account keeps one ledger for life, so the ledger's rules cover all that it has been billed.
+  claim every method { @ledger.continues(old @ledger) }
+  // Only a renewal settles charges, so none goes on an invoice that nobody gets.
+  claim every method except [renew] {
+    @ledger.invoices == old @ledger.invoices and @next_billing_date() == old @next_billing_date()
+  }
+  // Each day ends up billed at the rate of the terms in force on it, and then stays that way.
+  claim every method {
+    every day: Date {
+      if day < old @ledger.today {
+        @ledger.rate_on(day) == (old @ledger).rate_on(day)
+      } else if day < @ledger.today {
+        @ledger.rate_on(day) == (old @terms).rate_on(day)
+      }
+    }
+  }
+  claim every method { @billing_day() == old @billing_day() }
+
+spec fn Terms.is_paused_on(self, day: Date) -> Bool {
+  @status is :paused(until) and not (until is some(end) and end <= day)
+}
+
+// What a month of days like this one should cost, in cents.
+spec fn Terms.rate_on(self, day: Date) -> Int {
+  if @is_paused_on(day) { 0 } else { @plan.price.units * @users }
+}
 
 pub table Refusal     | message: Str {
   not_an_upgrade      | "an upgrade needs a plan that costs more than the current one"
@@ -35,6 +61,13 @@ pub Refusal is Shown {
 // The account's first `renew` issues the invoice for the day of the signup.
 pub fn Account.open(signup: Signup) -> Account {
   claim if succeeds { result.billing_day() == signup.date.day }
+  claim if succeeds {
+    result.next_billing_date() == signup.date and result.ledger.is_blank()
+  }
+
+  claim if succeeds {
+    result.terms == Terms { plan: signup.plan, users: signup.users, status: :active, pending: none }
+  }
 
   Account {
     customer: signup.customer,
@@ -67,7 +100,23 @@ pub fn Account.apply(edit self, date: Date, change: Change) {
     succeeds or fails AmountTooLarge
   }
 
-  claim @billing_day() == old @billing_day()
+  claim if succeeds {
+    @terms.users == old @terms.users + if change is :add_users(count) { count } else { 0 }
+  }
+
+  claim every day: Date {
+    if succeeds and day >= date {
+      @terms.is_paused_on(day) == match change {
+        :pause(some(until)) => day < until
+        :pause(none) => true
+        :resume => false
+        else => (old @terms).is_paused_on(day)
+      }
+    }
+  }
+
+  // The new terms are billed from the day of the change.
+  claim if succeeds and change is not :downgrade(_) { @ledger.today == date }
 
   if @terms.pause_end() is some(until) and until <= date { @resume(until) }
   if @terms.refusal(date, change) is some(reason) { fail reason }
@@ -84,6 +133,26 @@ pub fn Account.renew(edit self) -> Invoice {
     result.date == old @next_billing_date() and result.plan == @terms.plan.name
   }
 
+  // The customer gets the invoice that the ledger counts, and it leaves no charge for a later one.
+  claim if succeeds {
+    @ledger.invoices == old @ledger.invoices + [result.totals]
+      and @ledger.is_settled(result.totals.credit_left)
+  }
+
+  claim if succeeds { result.totals.renewal.units == @terms.rate_on(result.date) }
+  claim if succeeds { result.users == @terms.users == old @terms.users }
+  claim every day: Date {
+    if succeeds and day >= result.date {
+      @terms.is_paused_on(day) == (old @terms).is_paused_on(day)
+    }
+  }
+
+  // It opens a period, and the next invoice is due when that ends.
+  claim if succeeds {
+    @ledger.today == @ledger.period.start == result.date
+      and @next_billing_date() == @ledger.period.end
+  }
+
   // A renewal changes the plan only for a downgrade that's still pending, and whose time has come.
   claim if succeeds {
     if old @terms.pending is some(downgrade) and downgrade.not_before <= result.date {
@@ -92,8 +161,6 @@ pub fn Account.renew(edit self) -> Invoice {
       @terms.plan == old @terms.plan and @terms.pending == old @terms.pending
     }
   }
-
-  claim @billing_day() == old @billing_day()
 
   period = if @invoice_count == 0 { @ledger.period } else { @ledger.period.next() }
   date = period.start
@@ -110,7 +177,7 @@ pub fn Account.renew(edit self) -> Invoice {
 }
 
 fn Account.resume(edit self, date: Date) {
-  proved require @terms.status is :paused(_)
+  proved require @terms.pause_end() == date
 
   terms = @terms.after(:resume)
   @ledger.change_rate(date, terms.rate())

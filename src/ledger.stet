@@ -24,7 +24,7 @@ pub type Ledger {
   unbilled: Amount = 0,
   credit: Amount = 0,
   journal: ProofOnly<List<Entry>> = proof_only([]),
-  amounts_due: ProofOnly<List<Amount>> = proof_only([]),
+  pub readonly invoices: ProofOnly<List<Totals>> = proof_only([]),
 }
   // No day of service is billed twice, and no day is credited unless it was billed.
   claim every day: Date { 0 <= times_billed(@journal, day) <= 1 }
@@ -40,7 +40,9 @@ pub type Ledger {
   }
   // Every charge and credit has either reached the invoices once, or is waiting for the next.
   claim @journal.sum(entry => net_cents(entry))
-    == @amounts_due.sum(due => due.units) + @unbilled.units - @credit.units
+    == @invoices.sum(totals => totals.due.units) + @unbilled.units - @credit.units
+  claim @journal.sum(entry => charged_cents(entry))
+    == @invoices.sum(totals => totals.renewal.units + totals.part_period.units) + @unbilled.units
   // The rules above rest on these: from today on, only the running charge pays for any day.
   claim @period.start <= @today < @period.end
   claim every day: Date {
@@ -48,16 +50,36 @@ pub type Ledger {
       times_billed(@journal, day) == if @running is not none and day < @period.end { 1 } else { 0 }
     }
   }
+  claim every day: Date {
+    if day >= @today {
+      rate_billed(@journal, day)
+        == if @running is some(charge) and day < @period.end { charge.price.rate.units } else { 0 }
+    }
+  }
   claim if @running is some(charge) {
     charge.from <= @today
       and charge.until == @period.end
       and @journal.last() == Entry.charge(charge)
+  }
+  // The journal only grows, and a day that's over is never priced again.
+  claim every method { @continues(old self) }
+  claim every method {
+    every day: Date {
+      if day < @today { @rate_on(day) == (old self).rate_on(day) }
+    }
   }
 
 spec fn times_billed(journal: [Entry], day: Date) -> Int {
   journal.sum(entry => match entry {
     :charge(item) => if item.from <= day < item.until { 1 } else { 0 }
     :credit(item) => if item.from <= day < item.until { -1 } else { 0 }
+  })
+}
+
+spec fn rate_billed(journal: [Entry], day: Date) -> Int {
+  journal.sum(entry => match entry {
+    :charge(item) => if item.from <= day < item.until { item.price.rate.units } else { 0 }
+    :credit(item) => if item.from <= day < item.until { -item.price.rate.units } else { 0 }
   })
 }
 
@@ -87,6 +109,8 @@ spec fn net_cents(entry: Entry) -> Int {
   }
 }
 
+spec fn charged_cents(entry: Entry) -> Int { max(net_cents(entry), 0) }
+
 // Returns the share for the days from `date` on. Rounding down keeps a credit within its charge.
 fn Item.rest_from(self, date: Date) -> Item {
   proved require @from <= date < @until
@@ -115,6 +139,19 @@ pub fn Ledger.new(period: Period) -> Ledger { Ledger { period, today: period.sta
 pub spec fn Ledger.rate(self) -> Amount? {
   if @running is some(charge) { charge.price.rate } else { none }
 }
+
+// The monthly rate, in cents, that all the charges and credits for `day` come to.
+pub spec fn Ledger.rate_on(self, day: Date) -> Int { rate_billed(@journal, day) }
+
+// No charge or credit of `earlier` has been dropped or rewritten.
+pub spec fn Ledger.continues(self, earlier: Ledger) -> Bool {
+  earlier.journal.is_prefix_of(@journal) and earlier.today <= @today
+}
+
+pub spec fn Ledger.is_blank(self) -> Bool { @journal.is_empty() and @invoices.is_empty() }
+
+// No charge is waiting for an invoice, and `credit` is what's left to use.
+pub spec fn Ledger.is_settled(self, credit: Amount) -> Bool { @unbilled == 0 and @credit == credit }
 
 // The first day that an invoice may charge for.
 pub fn Ledger.first_open_day(self) -> Date {
@@ -162,7 +199,7 @@ pub fn Ledger.invoice(edit self, period: Period, rate: Amount?) -> Totals {
     @period == period and @today == period.start and @rate() == rate
   }
 
-  claim if succeeds { @amounts_due == old @amounts_due + [result.due] }
+  claim if succeeds { @invoices == old @invoices + [result] }
   claim if succeeds {
     result.renewal == (rate else 0) and result.part_period == old @unbilled and @unbilled == 0
   }
@@ -190,8 +227,9 @@ pub fn Ledger.invoice(edit self, period: Period, rate: Amount?) -> Totals {
   @unbilled = 0
   @credit -= credit_used
   if @running is some(charge) { @journal = proof_only(@journal + [:charge(charge)]) }
-  @amounts_due = proof_only(@amounts_due + [due])
-  Totals { renewal, part_period, credit_used, due, credit_left: @credit }
+  totals = Totals { renewal, part_period, credit_used, due, credit_left: @credit }
+  @invoices = proof_only(@invoices + [totals])
+  totals
 }
 
 fn add(a: Money, b: Money) -> Money { a.checked_add(b) else fail AmountTooLarge {} }
