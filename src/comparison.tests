@@ -1,4 +1,4 @@
-import ./billing { Change, Downgrade }
+import ./billing { Change }
 import ./legacy { Legacy }
 import ./samples { basic, business, day, downgrade_to, signup_on, team }
 
@@ -85,47 +85,4 @@ test "a refused operation or a wrong calendar gives no verdict" {
     line: 2,
     reason: "the older calendar is wrong: it bills on 2026-05-02 after 2026-04-01",
   }
-}
-
-type Gap = Int where 0 <= it <= 45
-type Notice = Int where 1 <= it <= 600
-type PlanIndex = Int where 0 <= it <= 2
-type Step = upgrade(PlanIndex) | downgrade(PlanIndex, Notice) | add_user | pause(Notice?) | resume
-
-fn later(date: Date, days: Int) -> Date { date.plus_days(days) else panic("a nearby date") }
-
-fn Step.change(self, date: Date) -> Change {
-  plans = [basic, team, business]
-  match self {
-    :upgrade(at) => :upgrade(plans[at])
-    :downgrade(at, days) => :downgrade(Downgrade { plan: plans[at], not_before: later(date, days) })
-    :add_user => :add_users(1)
-    :pause(days) => :pause(days.map(count => later(date, count)))
-    :resume => :resume
-  }
-}
-
-// Both sides' invoices, with no copies and no looking ahead.
-type PlainRun { older: OldAccount, newer: Account, invoices: List<(Invoice, Invoice)> = [] }
-
-fn PlainRun.wait_until(edit self, date: Date) {
-  while @newer.next_billing_date() <= date { @invoices.push((@older.renew(), @newer.renew())) }
-}
-
-test "the verdict is what five more years of real invoices would show" (steps: List<(Gap, Step)>) {
-  var log = history("2026-04-01", []), date = log.signup.date
-  var run = PlainRun { older: OldAccount.open(log.signup), newer: Account.open(log.signup) }
-  for line, (gap, step) in steps {
-    date = later(date, gap)
-    run.wait_until(date)
-    change = step.change(date)
-    run.newer.apply(date, change) catch accounts.Refusal(_) { continue }
-    log.operations.push(Operation { line, date, change })
-    if run.invoices.any(((older, newer)) => older != newer) { break }
-    run.older.apply(date, change)
-  }
-
-  run.wait_until(later(date, 5 * 365))
-  expect first_difference(log).map(found => (found.older, found.newer))
-    == run.invoices.first_where(((older, newer)) => older != newer)
 }

@@ -3,7 +3,7 @@
 import time { Date }
 import ./accounts { Account, Refusal }
 import ./billing { Amount, Change, Downgrade, Plan, Signup }
-import ./samples { day }
+import ./samples { day, later }
 
 // 28, 29, 30 and 31 all divide this, so the model never has to round.
 const parts_per_cent = 377_580
@@ -11,8 +11,6 @@ const parts_per_cent = 377_580
 type Tier = Int where 0 <= it <= 4
 type Days = Int where 0 <= it <= 70
 type Step = wait(Days) | upgrade(Tier) | downgrade(Tier, Days) | add_user | pause(Days?) | resume
-
-fn later(date: Date, days: Int) -> Date { date.plus_days(days) else panic("a nearby date") }
 
 type Model {
   cents_per_tier: Int,

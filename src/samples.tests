@@ -8,6 +8,8 @@ pub const business = Plan { name: "business", price: 62.00 }
 
 pub fn day(text: Str) -> Date { Date.parse(text) else panic("a test's dates are valid") }
 
+pub fn later(date: Date, days: Int) -> Date { date.plus_days(days) else panic("a nearby date") }
+
 // One user on the team plan.
 pub fn signup_on(date: Str) -> Signup {
   Signup { customer: "acme", date: day(date), plan: team, users: 1 }
