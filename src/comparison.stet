@@ -1,8 +1,7 @@
 // Replays a customer's history under both sets of rules, and looks ahead after each operation.
 import time { Date }
-import ./accounts { Account }
-import ./billing { History, Invoice, Operation, Signup }
-import ./legacy { OldAccount }
+import ./billing { History, Invoice, Operation }
+import ./pairs { Pair }
 
 // A forecast covers everything that has been scheduled, and then a full turn of the calendar.
 const renewals_ahead = 12
@@ -18,32 +17,12 @@ pub data Difference {
 // The history can't be billed from this line on.
 pub data Stopped { line: Int, reason: Text }
 
-// One subscription, as the older module and its replacement each see it.
-type Pair { older: OldAccount, newer: Account }
-
-fn Pair.open(signup: Signup) -> Pair {
-  Pair { older: OldAccount.open(signup), newer: Account.open(signup) }
-}
-
-fn Pair.apply(edit self, operation: Operation) {
-  // The new rules go first, since they explain a refusal better.
-  @newer.apply(operation.date, operation.change)
-  @older.apply(operation.date, operation.change)
-}
-
-// Returns both invoices, the older first, if they differ.
-fn Pair.renew(edit self) -> (Invoice, Invoice)? {
-  newer = @newer.renew()
-  older = @older.renew()
-  if older == newer { none } else { (older, newer) }
-}
-
 // Renews copies of both accounts until well past `horizon`, and returns the invoices that differ.
-fn Pair.forecast(self, horizon: Date) -> List<(Invoice, Invoice)> {
-  var copies = Pair { older: @older.duplicate(), newer: @newer }
+fn forecast(pair: Pair, horizon: Date) -> List<(Invoice, Invoice)> {
+  var copies = pair.duplicate()
   var differing = List<(Invoice, Invoice)>(), renewals_left = renewals_ahead
   while renewals_left > 0 {
-    if copies.newer.next_billing_date() > horizon { renewals_left -= 1 }
+    if copies.next_billing_date() > horizon { renewals_left -= 1 }
     if copies.renew() is some(invoices) { differing.push(invoices) }
   }
 
@@ -65,7 +44,7 @@ fn Outlook.explain(self, older: Invoice, newer: Invoice) -> Difference {
 
 fn Outlook.refresh(edit self, pair: Pair) {
   @differences =
-    Map.of(pair.forecast(@horizon), ((older, newer)) => (newer.date, @explain(older, newer)))
+    Map.of(forecast(pair, @horizon), ((older, newer)) => (newer.date, @explain(older, newer)))
 }
 
 fn last_date_named(operation: Operation) -> Date {
@@ -88,7 +67,7 @@ fn replay(history: History, edit outlook: Outlook) -> Difference? {
   var pair = Pair.open(history.signup)
   outlook.refresh(pair)
   for operation in history.operations {
-    while pair.newer.next_billing_date() <= operation.date {
+    while pair.next_billing_date() <= operation.date {
       // Nothing can take back an issued invoice. The two sides may now be on different plans, so
       // the remaining operations needn't make sense to both.
       if pair.renew() is some((older, newer)) { return outlook.explain(older, newer) }
