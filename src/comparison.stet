@@ -2,6 +2,7 @@
 import time { Date }
 import ./billing { History, Invoice, Operation }
 import ./pairs { Pair }
+import ./runs { Run }
 
 // A forecast covers everything that has been scheduled, and then a full turn of the calendar.
 const renewals_ahead = 12
@@ -19,9 +20,27 @@ pub data Stopped { line: Int, reason: Text }
 
 // Renews copies of both accounts until well past `horizon`, and returns the invoices that differ.
 fn forecast(pair: Pair, horizon: Date) -> List<(Invoice, Invoice)> {
+  claim if succeeds {
+    any Pair.renew(end) returned _ {
+      end.run.follows(pair.run.signup, pair.run.operations)
+        and end.run.differing() == pair.run.differing() + result
+        and end.run.renewals_after(horizon) >= renewals_ahead
+    }
+  }
+
+  claim if succeeds { result.all_distinct(((_, newer)) => newer.date) }
+
   var copies = pair.duplicate()
   var differing = List<(Invoice, Invoice)>(), renewals_left = renewals_ahead
   while renewals_left > 0 {
+    invariant copies.run.follows(pair.run.signup, pair.run.operations)
+    invariant copies.run.differing() == pair.run.differing() + differing
+    invariant copies.run.renewals_after(horizon) >= renewals_ahead - renewals_left
+    invariant renewals_left == renewals_ahead
+      or any Pair.renew(end) returned _ { end.run == copies.run }
+    invariant every (_, newer) in differing { newer.date < copies.next_billing_date() }
+    invariant differing.all_distinct(((_, newer)) => newer.date)
+
     if copies.next_billing_date() > horizon { renewals_left -= 1 }
     if copies.renew() is some(invoices) { differing.push(invoices) }
   }
@@ -42,7 +61,21 @@ fn Outlook.explain(self, older: Invoice, newer: Invoice) -> Difference {
   Difference { older, newer, since }
 }
 
+// The first of the differences comes from carrying `run` on, to well past the horizon.
+spec fn Outlook.is_current(self, run: Run) -> Bool {
+  any Pair.renew(end) returned _ {
+    end.run.follows(run.signup, run.operations)
+      and end.run.renewals_after(@horizon) >= renewals_ahead
+      and end.run.differing().first()
+        == @differences.values().first().map(found => (found.older, found.newer))
+  }
+}
+
 fn Outlook.refresh(edit self, pair: Pair) {
+  proved require pair.run.differing().is_empty()
+  claim if succeeds { @is_current(pair.run) }
+  claim @horizon == old @horizon
+
   @differences =
     Map.of(forecast(pair, @horizon), ((older, newer)) => (newer.date, @explain(older, newer)))
 }
@@ -50,13 +83,26 @@ fn Outlook.refresh(edit self, pair: Pair) {
 fn last_date_named(operation: Operation) -> Date {
   match operation.change {
     :downgrade(downgrade) => max(operation.date, downgrade.not_before)
-    :pause(until) => until else operation.date
+    :pause(until) => max(operation.date, until else operation.date)
     :upgrade(_) | :add_users(_) | :resume => operation.date
+  }
+}
+
+// Both sides really were run as far as this verdict needs.
+spec fn is_borne_out(history: History, verdict: Difference?) -> Bool {
+  any Pair.renew(pair) returned _ {
+    match verdict {
+      none => pair.run.clears(history)
+      some(found) => pair.run.first_differs(history, found.older, found.newer)
+    }
   }
 }
 
 // Returns the customer's first differing invoice, past or future, or none if they can be moved.
 pub fn first_difference(history: History) -> Difference? {
+  // Nobody is cleared to move if one of their invoices would change, or held back if none would.
+  claim if succeeds { is_borne_out(history, result) }
+
   var outlook = Outlook { horizon: history.signup.date }
   replay(history, edit outlook) catch e {
     fail Stopped { line: outlook.latest?.line else history.line, reason: "{e}" }
@@ -64,10 +110,22 @@ pub fn first_difference(history: History) -> Difference? {
 }
 
 fn replay(history: History, edit outlook: Outlook) -> Difference? {
+  proved require outlook.horizon == history.signup.date
+  claim if succeeds { is_borne_out(history, result) }
+
   var pair = Pair.open(history.signup)
   outlook.refresh(pair)
-  for operation in history.operations {
+  for at, operation in history.operations {
+    invariant pair.run.follows(history.signup, history.operations[..at])
+    invariant pair.run.differing().is_empty()
+    invariant history.signup.date <= outlook.horizon
+    invariant runs.is_all_over_by(history.operations[..at], outlook.horizon)
+    invariant outlook.is_current(pair.run)
+
     while pair.next_billing_date() <= operation.date {
+      invariant pair.run.follows(history.signup, history.operations[..at])
+      invariant pair.run.differing().is_empty()
+
       // Nothing can take back an issued invoice. The two sides may now be on different plans, so
       // the remaining operations needn't make sense to both.
       if pair.renew() is some((older, newer)) { return outlook.explain(older, newer) }

@@ -4,21 +4,13 @@ import time { Date }
 import ./accounts { Account }
 import ./billing { Invoice, Operation, Signup }
 import ./legacy { OldAccount }
-
-// Each renewal has both of its invoices here, the older first.
-pub spec data Run {
-  signup: Signup,
-  operations: List<Operation> = [],
-  renewals: List<(Invoice, Invoice)> = [],
-}
-
-pub spec fn Run.differing(self) -> [(Invoice, Invoice)] {
-  @renewals.filter(((older, newer)) => older != newer)
-}
+import ./runs { Run }
 
 pub type Pair { older: OldAccount, newer: Account, pub readonly run: ProofOnly<Run> }
   // Nothing happens to either side that the run leaves out.
-  claim every method { OldAccount.open never called and Account.open never called }
+  claim every method {
+    OldAccount.open never called and OldAccount.duplicate never called and Account.open never called
+  }
   claim every method except [apply] { OldAccount.apply never called and Account.apply never called }
   claim every method except [renew] { OldAccount.renew never called and Account.renew never called }
 
@@ -50,6 +42,10 @@ pub fn Pair.apply(edit self, operation: Operation) {
       and @run == Run { ..old @run, operations: old @run.operations + [operation] }
   }
 
+  claim if succeeds {
+    last Account.apply(account) returned _ and identical(account, @newer)
+  }
+
   // The new rules go first, since they explain a refusal better.
   @newer.apply(operation.date, operation.change)
   @older.apply(operation.date, operation.change)
@@ -65,6 +61,10 @@ pub fn Pair.renew(edit self) -> (Invoice, Invoice)? {
       and @run == Run { ..old @run, renewals: old @run.renewals + [(older, newer)] }
       and result == if older == newer { none } else { some((older, newer)) }
       and old @next_billing_date() == newer.date < @next_billing_date()
+  }
+
+  claim if succeeds {
+    last Account.renew(account) returned _ and identical(account, @newer)
   }
 
   newer = @newer.renew()
