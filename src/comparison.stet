@@ -103,17 +103,15 @@ pub fn first_difference(history: History) -> Difference? {
   // Nobody is cleared to move if one of their invoices would change, or held back if none would.
   claim if succeeds { is_borne_out(history, result) }
 
-  var outlook = Outlook { horizon: history.signup.date }
-  replay(history, edit outlook) catch e {
-    fail Stopped { line: outlook.latest?.line else history.line, reason: "{e}" }
-  }
+  var line = history.line
+  replay(history, edit line) catch e { fail Stopped { line, reason: "{e}" } }
 }
 
-fn replay(history: History, edit outlook: Outlook) -> Difference? {
-  proved require outlook.horizon == history.signup.date
+// Keeps `line` at the row that it's working on, in case it fails.
+fn replay(history: History, edit line: Int) -> Difference? {
   claim if succeeds { is_borne_out(history, result) }
 
-  var pair = Pair.open(history.signup)
+  var pair = Pair.open(history.signup), outlook = Outlook { horizon: history.signup.date }
   outlook.refresh(pair)
   for at, operation in history.operations {
     invariant pair.run.follows(history.signup, history.operations[..at])
@@ -122,6 +120,7 @@ fn replay(history: History, edit outlook: Outlook) -> Difference? {
     invariant runs.is_all_over_by(history.operations[..at], outlook.horizon)
     invariant outlook.is_current(pair.run)
 
+    line = operation.line
     while pair.next_billing_date() <= operation.date {
       invariant pair.run.follows(history.signup, history.operations[..at])
       invariant pair.run.differing().is_empty()

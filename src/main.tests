@@ -51,5 +51,7 @@ test "input that can't be billed gives a message and no report" with scenarios {
       == refusal("log: line 2: an amount is too large")
     expect run_on("9999-04-01,acme,subscribe,team,1,")
       == refusal("log: line 2: ValueError: year 10000 is out of range")
+    expect run_on("9997-04-01,acme,subscribe,team,1,\n9999-12-31,acme,pause,,,")
+      == refusal("log: line 3: ValueError: year 10000 is out of range")
   })
 }
