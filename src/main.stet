@@ -4,6 +4,7 @@
 import cli
 import io
 import system
+import ./billing { History }
 import ./comparison
 import ./input
 import ./report { Verdict }
@@ -26,21 +27,53 @@ fn problem_in(file: cli.File, problem: Str) -> Failure {
   Failure { message: "{file.text()}: {problem}" }
 }
 
+// Each of these customers has one verdict, and it's the one for their own history.
+spec fn are_verdicts_on(verdicts: [Verdict], histories: [History]) -> Bool {
+  verdicts.size == histories.size and every at, verdict in verdicts {
+    verdict.customer == histories[at].signup.customer
+      and any comparison.first_difference(history) returned found {
+        history == histories[at] and found == verdict.difference
+      }
+  }
+}
+
 fn judge_customers(options: Options) -> List<Verdict> {
+  claim if succeeds {
+    any input.read_log returned customers { are_verdicts_on(result, customers) }
+  }
+
   price_list = read_file(options.plans)
   log = read_file(options.log)
   plans = input.read_plans(price_list) catch e { fail problem_in(options.plans, "{e}") }
   histories = input.read_log(log, plans) catch e { fail problem_in(options.log, "{e}") }
-  histories.map(history => {
+  var verdicts = List<Verdict>()
+  for at, history in histories {
+    invariant are_verdicts_on(verdicts, histories[..at])
+
     difference = comparison.first_difference(history) catch e {
       fail problem_in(options.log, "line {e.line}: {e.reason}")
     }
 
-    Verdict { customer: history.signup.customer, difference }
-  })
+    verdicts.push(Verdict { customer: history.signup.customer, difference })
+  }
+
+  verdicts
 }
 
 fn main() -> u8 {
+  // What's printed is the report of those verdicts, and a script can rely on the exit code.
+  claim before io.write_stdout(output) {
+    any judge_customers returned judged {
+      any report.text(reported) returned text { reported == judged and output == text.bytes }
+    }
+  }
+
+  claim every judge_customers returned judged {
+    result != 0 or every verdict in judged { verdict.difference is none }
+  }
+
+  claim if judge_customers failed _ or io.write_stdout failed _ { result == 2 }
+
   options = cli.read<Options>("plan-changes") catch e { return cli.report(e) }
   verdicts = judge_customers(options) catch e {
     return io.report(2, "plan-changes: {system.unquoted_line(e.message)}")
