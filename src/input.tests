@@ -1,4 +1,4 @@
-import ./samples { business, basic, day, downgrade_to, signup_on }
+import ./samples { business, basic, day, downgrade_to, later, signup_on }
 
 const price_list = "plan,price\nbasic,9\nteam,30.00\nbusiness,62.00\n"
 const opening = "date,customer,action,plan,users,until\n2026-04-01,acme,subscribe,team,1,\n"
@@ -74,4 +74,42 @@ test "a damaged log doesn't cause a panic" (position: u16, new_byte: u8?) {
   at = Int(position) % log.size
   if new_byte is some(byte) { log[at] = byte } else { log.truncate(at) }
   _ = complaint(price_list, log.utf8_lossy())
+}
+
+type Customer = Int where 0 <= it <= 2
+type Days = Int where 0 <= it <= 40
+type Step = upgrade | downgrade(Days?) | add_users(Users) | pause(Days?) | resume
+
+// Returns the step as a change, and as the cells of a row from its action on.
+fn Step.written(self, date: Date) -> (Change, Text) {
+  match self {
+    :upgrade => (:upgrade(business), "upgrade,business,,")
+    :downgrade(none) => (downgrade_to(basic, "{date}"), "downgrade,basic,,")
+    :downgrade(some(days)) =>
+      (downgrade_to(basic, "{later(date, days)}"), "downgrade,basic,,{later(date, days)}")
+    :add_users(count) => (:add_users(count), "add_users,,{count},")
+    :pause(none) => (:pause(none), "pause,,,")
+    :pause(some(days)) => (:pause(later(date, days)), "pause,,,{later(date, days)}")
+    :resume => (:resume, "resume,,,")
+  }
+}
+
+// A row that went missing could clear a customer who should be held.
+test "every row reaches its own customer's history" (rows: List<(Customer, Days, Step)>) {
+  var lines: List<Text> = ["date,customer,action,plan,users,until"], expected = List<History>()
+  for at, customer in ["acme", "Acme", "acme ltd"] {
+    signup = Signup { customer, date: day("2026-01-{31 - at}"), plan: basic, users: at + 1 }
+    lines.push("{signup.date},{customer},subscribe,basic,{signup.users},")
+    expected.push(History { line: lines.size, signup })
+  }
+
+  for (at, gap, step) in rows {
+    edit history = expected[at]
+    date = later(history.operations.last()?.date else history.signup.date, gap)
+    (change, cells) = step.written(date)
+    lines.push("{date},{history.signup.customer},{cells}")
+    history.operations.push(Operation { line: lines.size, date, change })
+  }
+
+  expect read_log(lines.join("\n"), read_plans(price_list)) == expected
 }
