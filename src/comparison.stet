@@ -114,6 +114,7 @@ fn replay(history: History, edit line: Int) -> Difference? {
   var pair = Pair.open(history.signup), outlook = Outlook { horizon: history.signup.date }
   outlook.refresh(pair)
   for at, operation in history.operations {
+    // Both sides have had every operation so far, and the invoices that were issued all agree.
     invariant pair.run.follows(history.signup, history.operations[..at])
     invariant pair.run.differing().is_empty()
     invariant history.signup.date <= outlook.horizon
