@@ -74,6 +74,9 @@ fn main() -> u8 {
 
   claim if judge_customers failed _ or io.write_stdout failed _ { result == 2 }
 
+  // `cli.report` answers --help, which is the only success that has no report.
+  claim if result == 0 { io.write_stdout returned _ or cli.report returned 0 }
+
   options = cli.read<Options>("plan-changes") catch e { return cli.report(e) }
   verdicts = judge_customers(options) catch e {
     return io.report(2, "plan-changes: {system.unquoted_line(e.message)}")
