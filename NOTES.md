@@ -8,6 +8,8 @@
   can move only if every figure on every invoice is the same, past invoices included.
 - **Does a pause push the billing day back?** Taken as no, since the calendar is kept. A renewal
   during a pause still issues a numbered invoice, which charges nothing for the month.
+- **Which operation is to blame when two causes overlap?** Taken as the earlier one, even if a later
+  row undoes it and only the second cause is left. That affects the line named, and not the verdict.
 
 ## Rules that must always hold
 1. No day of service is billed twice.

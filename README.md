@@ -53,13 +53,27 @@ date order. Leave empty the cells that an action doesn't use.
 
 ## What's proved and what's tested
 
-Proved of the new rules, for any operations that they accept:
+Proved of the new rules, from the signup to the invoices, for any operations that they accept:
 - No day of service is billed twice. A day is charged for again only after it has been credited.
-- Credit for unused time never exceeds those days' share of what was charged.
-- The amounts invoiced, plus the charges waiting for an invoice, less unused credit, always equal all
+- Each day ends up billed for the plan and users in force on it, and a paused day at a rate of 0.
+- A renewal charges the plan's price for each user, or nothing during a pause. A part-period charge
+  is its days' share of that, rounded down to a cent.
+- Credit for unused time is those days' share of what was charged, rounded down, and never more.
+- After each invoice, the amounts due so far, less the credit that it shows as left, equal all
   charges less all credits.
 - A later upgrade cancels a pending downgrade, and a renewal changes the plan only for a downgrade
   that's still pending and has come due.
+
+Proved of each verdict that's given, whatever Python answers:
+- A customer is cleared only if both sides got all of their operations in order, renewed at least 12
+  times after the last date that those name, and agreed on every part of every invoice.
+- A customer is held only for two invoices that differ, and no earlier ones do.
+- Every customer who was read reaches the report with their own verdict. The exit code is 0 only if
+  the report was printed and nobody is held, or for `--help`.
+
+Those proofs stop at the end of the forecast. They take Python's answers as they come, and its copy
+of an account as a true one. They start after the files are read, and end before the report is
+worded.
 
 Checked on every call:
 - A short month never permanently shifts a billing day. Each date from Python's calendar has to be
@@ -68,14 +82,17 @@ Checked on every call:
 - Changes reach an account in date order, after the renewals that precede them.
 
 Only tested:
-- That each day is charged at the right rate, and that a paused day costs nothing. This is compared
-  with a day-by-day model.
-- Who can move, which invoice differs first, and that looking ahead changes no account. This is
-  compared with plainly running both sides for five more years.
-- The Python, reading the files, the operation that a difference is traced to, and the report.
+- That no invoice first differs after the forecast ends, and the operation that a difference is
+  traced to. Both are compared with plain runs of both sides for five more years, on any billing day.
+- That looking ahead leaves Python's account alone. The compiler ensures it of the new one.
+- Which changes are refused, and that all the rounding on an invoice comes to less than a cent for
+  each change or end of a pause. Both are compared with a day-by-day model.
+- That a valid log gets its verdicts, and doesn't stop the run.
+- The Python, reading the files, and the report's text.
 
 ## Where things are
 
 legacy/subscriptions.py is the older module, which src/legacy.stet and src/legacy.py connect to. The
-new rules are in src/accounts.stet, src/ledger.stet and src/periods.stet, and src/comparison.stet
-runs both forward. NOTES.md has the open questions and the finer rules.
+new rules are in src/accounts.stet, src/ledger.stet and src/periods.stet. src/pairs.stet holds both
+sides of an account, src/comparison.stet runs them forward, and src/runs.stet says what a verdict
+has to rest on. NOTES.md has the open questions and the finer rules.
