@@ -29,6 +29,12 @@ test "each customer is listed once, under their own verdict" (holds: List<Bool>)
   expect headings[1..].join("\n") == (moved + held).join("\n")
 }
 
+test "both counts in the first line group their thousands" {
+  verdicts = List.filled_by(1200, at => Verdict { customer: "c{at}", difference: none })
+  report = text(verdicts)
+  expect report.lines()[0] == "1,200 of 1,200 customers can be moved over."
+}
+
 test "each figure that differs is shown on its own side" {
   newer = Invoice {
     number: "a-3",
