@@ -10,8 +10,8 @@ pub fn Verdict.can_move(self) -> Bool { @difference is none }
 
 pub fn text(verdicts: [Verdict]) -> Text {
   movable = verdicts.filter(verdict => verdict.can_move())
-  var report =
-    "{movable.size} of {verdicts.size.with_noun("customer", "customers")} can be moved over.\n"
+  customers = verdicts.size.with_noun("customer", "customers")
+  var report = "{movable.size.with_commas()} of {customers} can be moved over.\n"
   if not movable.is_empty() { report.add("\n") }
   for verdict in movable { report.add("move {verdict.customer}\n") }
   for verdict in verdicts {
