@@ -113,3 +113,23 @@ test "every row reaches its own customer's history" (rows: List<(Customer, Days,
 
   expect read_log(lines.join("\n"), read_plans(price_list)) == expected
 }
+
+// The proofs take the order of the rows for the order of events. An upgrade that was read after a
+// later downgrade would cancel it.
+test "a row is refused just if it's dated before its customer's last" (rows: List<(Days, Step)>) {
+  signup_date = day("2026-04-01")
+  var log = copy opening, latest = signup_date, line = 2
+  for (days, step) in rows {
+    date = later(signup_date, days)
+    row = "{date},acme,{step.written(date).1}\n"
+    if date < latest {
+      expect complaint(price_list, log + row)
+        == "line {line + 1}: acme's rows aren't in date order: this follows {latest}"
+    } else {
+      log.add(row)
+      (latest, line) = (date, line + 1)
+    }
+  }
+
+  expect complaint(price_list, log) == ""
+}
