@@ -1,4 +1,4 @@
-import ./billing { Change }
+import ./billing { Amount, Change, Plan, Signup }
 import ./legacy { Legacy }
 import ./samples { basic, business, day, downgrade_to, signup_on, team }
 
@@ -18,6 +18,21 @@ fn difference(signup_date: Str, changes: [(Str, Change)]) -> Difference {
 
 test "a customer who never changes anything can move" {
   expect first_difference(history("2028-01-31", [])) is none
+}
+
+// A name or a price that reached one side altered would hold these customers back for no reason.
+test "one change in a 30-day period costs the same, at any price and under any name" (
+  customer: Text,
+  plan_name: Text,
+  cents: u32,
+  users: u16,
+) {
+  plan = Plan { name: plan_name, price: Amount.units(cents) }
+  signup = Signup { customer, date: day("2026-04-01"), plan, users: Int(users) + 1 }
+  dearer = Plan { name: "{plan_name} plus", price: plan.price + 0.01 }
+  change = each(Change.upgrade(dearer), Change.add_users(signup.users), Change.pause(none))
+  expect first_difference(History { ..history("2026-04-01", [("2026-04-08", change)]), signup })
+    is none
 }
 
 test "new users cost the same in a 30-day period, but not in a 31-day one" {

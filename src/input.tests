@@ -69,6 +69,13 @@ test "a price is a whole number of cents, and isn't negative" {
   expect read_plans("plan,price\nteam,{each("-1", "0.001", "")}") fails csv.RecordError { .. }
 }
 
+type Cents = Int where 0 <= it <= 99
+
+test "a price is read to the cent" (whole: u32, cents: Cents) {
+  plans = read_plans("plan,price\nteam,{whole}.{cents.zero_pad(2)}")
+  expect plans.get("team")?.price.units == Int(whole) * 100 + cents
+}
+
 test "a damaged log doesn't cause a panic" (position: u16, new_byte: u8?) {
   var log = concat([opening, every_action])
   at = Int(position) % log.size
