@@ -7,6 +7,9 @@ It replays a log of operations through both. After each one it renews copies of 
 that the customer has scheduled, and 12 more times. The new rules still call the Python for their
 invoice numbers and billing dates.
 
+A verdict covers only what's in the log. A customer who can move today may be held after their next
+change, even if that's just resuming a pause that had no end date.
+
 | | Older module | New rules |
 |-|-|-|
 | Part of a period | days left ÷ 30 | days left ÷ days in the period |
@@ -34,7 +37,10 @@ That prints [sample/report.txt](sample/report.txt), which has entries like these
       due      72.00    496.00
 
 It exits with 0 if everyone can move, 1 if someone can't, and 2 with a message if it can't report.
-It writes no files. A log of 170,000 rows for 40,000 customers takes about 80 seconds.
+If Python's process is killed, it exits with 101. It writes no files.
+
+A log of 170,000 rows for 40,000 customers takes about 80 seconds. A distant `until` slows that row
+and all of the customer's later ones, so leave it empty for a pause that has no end date.
 
 **The price list** has the columns `plan,price`. A price is for one user for one month, paid in
 advance.
@@ -68,8 +74,8 @@ Proved of each verdict that's given, whatever Python answers:
 - A customer is cleared only if both sides got all of their operations in order, renewed at least 12
   times after the last date that those name, and agreed on every part of every invoice.
 - A customer is held only for two invoices that differ, and no earlier ones do.
-- Every customer who was read reaches the report with their own verdict. The exit code is 0 only if
-  the report was printed and nobody is held, or for `--help`.
+- Every customer who was read gets their own verdict. The exit code is 0 only if the report was
+  printed and nobody is held, or for `--help`.
 
 Those proofs stop at the end of the forecast. They take Python's answers as they come, and its copy
 of an account as a true one. They start after the files are read, and end before the report is
@@ -79,7 +85,7 @@ Checked on every call:
 - A short month never permanently shifts a billing day. Each date from Python's calendar has to be
   the signup's day in the next month, or that month's last day if it's too short. Any other date
   stops the run.
-- Changes reach an account in date order, after the renewals that precede them.
+- A change reaches an account only after the renewals up to its date, and before any later one.
 
 Only tested:
 - That no invoice first differs after the forecast ends, and the operation that a difference is
@@ -88,7 +94,9 @@ Only tested:
 - Which changes are refused, and that all the rounding on an invoice comes to less than a cent for
   each change or end of a pause. Both are compared with a day-by-day model.
 - That a valid log gets its verdicts, and doesn't stop the run.
-- The Python, reading the files, and the report's text.
+- That a customer's rows are refused if they're out of date order. The proofs rely on this to know
+  that an upgrade came later than a downgrade.
+- The Python, reading the files, and the report's text, including who's listed under `move`.
 
 ## Where things are
 
