@@ -10,6 +10,18 @@
   during a pause still issues a numbered invoice, which charges nothing for the month.
 - **Which operation is to blame when two causes overlap?** Taken as the earlier one, even if a later
   row undoes it and only the second cause is left. That affects the line named, and not the verdict.
+  So the line can be an upgrade while every figure shown comes from a pause. The alternative is to
+  name the last operation that changed the size of the difference, or to list them all.
+- **Is a distant `until` a real date, or a way to write "no end"?** Taken as real. That row and each
+  of the customer's later ones is forecast past it, even after a resume. With 2999-12-31, 200
+  customers of six rows take over four minutes in place of a second, and 9999-12-31 stops the run.
+  The alternative is to refuse dates more than some years ahead, or to read them as no end.
+- **May a customer move during a pause that has no end date?** Taken as yes, if nothing differs while
+  it lasts. Resuming partway through a period that isn't 30 days long will then be billed
+  differently. The alternative is to hold them until they resume.
+- **Should an export that may be incomplete be refused?** Taken as no, unless a column is missing or
+  a row is invalid. A log with only its header exits with 0, and a price list that's cut off at
+  `business,6` is read as 6.00. The alternative is to require a row, and a line break at the end.
 
 ## Rules that must always hold
 1. No day of service is billed twice.
