@@ -16,9 +16,9 @@
   of the customer's later ones is forecast past it, even after a resume. With 2999-12-31, 200
   customers of six rows take over four minutes in place of a second, and 9999-12-31 stops the run.
   The alternative is to refuse dates more than some years ahead, or to read them as no end.
-- **May a customer move during a pause that has no end date?** Taken as yes, if nothing differs while
-  it lasts. Resuming partway through a period that isn't 30 days long will then be billed
-  differently. The alternative is to hold them until they resume.
+- **May a customer move during a pause that has no end date?** Taken as yes, if nothing differs
+  while it lasts. The two sides can still differ on a later resume, partway through a period that
+  isn't 30 days long. The alternative is to hold them until they resume.
 - **Should an export that may be incomplete be refused?** Taken as no, unless a column is missing or
   a row is invalid. A log with only its header exits with 0, and a price list that's cut off at
   `business,6` is read as 6.00. The alternative is to require a row, and a line break at the end.
