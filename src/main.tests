@@ -21,6 +21,10 @@ fn run_on(rows: Str) -> CommandResult {
   run_command("plans log")
 }
 
+fn holding(report_lines: Str) -> CommandResult {
+  CommandResult { exit_code: 1, stdout: "{report_lines}\n" }
+}
+
 fn refusal(message: Str) -> CommandResult {
   CommandResult { exit_code: 2, stderr: "plan-changes: {message}\n" }
 }
@@ -54,4 +58,99 @@ test "input that can't be billed gives a message and no report" with scenarios {
     expect run_on("9997-04-01,acme,subscribe,team,1,\n9999-12-31,acme,pause,,,")
       == refusal("log: line 3: ValueError: year 10000 is out of range")
   })
+}
+
+test "a hold names the later rows that its figures come from" with scenarios {
+  rows = """
+    2026-04-01,acme,subscribe,team,1,
+    2026-04-02,acme,downgrade,basic,,2026-06-01
+    2026-04-16,acme,upgrade,business,,
+    2026-05-10,acme,pause,,,2026-05-20
+    2026-05-25,acme,downgrade,basic,,
+    """
+  expected = """
+    0 of 1 customer can be moved over.
+
+    hold acme
+      Invoice acme-2026-0003 of 2026-06-01 is the first to differ.
+      Foreseen 46 days ahead, after line 4: upgraded to business on 2026-04-16.
+      Changed after line 5: paused on 2026-05-10.
+      Changed after line 6: scheduled a downgrade to basic on 2026-05-25.
+                     old    new
+      part period  24.80  24.00
+      credit used  33.80  33.00
+      credit left  11.66  11.00
+      due           0.00   0.00
+    """
+  with_tool(() => { expect run_on(rows) == holding(expected) })
+}
+
+// bolt has a row that moves both sides alike, and one after the invoice. cask and dune each have a
+// difference that's undone before another begins. echo's pause is over before its invoice.
+test "a hold names no row that left the gap alone" with scenarios {
+  rows = """
+    2026-03-01,bolt,subscribe,team,4,
+    2026-03-11,bolt,add_users,,1,
+    2026-03-12,bolt,downgrade,basic,,2026-09-01
+    2026-03-21,bolt,add_users,,2,
+    2026-04-01,bolt,add_users,,3,
+    2026-04-01,cask,subscribe,team,8,
+    2026-04-02,cask,downgrade,basic,,2026-10-01
+    2026-04-16,cask,upgrade,business,,
+    2026-04-21,cask,add_users,,1,
+    2026-06-02,cask,downgrade,team,,2026-10-01
+    2026-07-17,cask,add_users,,1,
+    2026-04-01,dune,subscribe,team,2,
+    2026-04-02,dune,downgrade,basic,,2026-10-01
+    2026-04-16,dune,upgrade,business,,
+    2026-04-21,dune,add_users,,1,
+    2026-06-02,dune,downgrade,basic,,2026-10-01
+    2026-09-11,dune,add_users,,1,
+    2026-09-21,dune,pause,,,
+    2026-09-26,dune,add_users,,2,
+    2026-04-01,echo,subscribe,team,2,
+    2026-04-02,echo,downgrade,basic,,2026-10-01
+    2026-04-16,echo,upgrade,business,,
+    2026-06-11,echo,pause,,,2026-06-21
+    2026-09-16,echo,add_users,,1,
+    """
+  expected = """
+    0 of 4 customers can be moved over.
+
+    hold bolt
+      Invoice bolt-2026-0002 of 2026-04-01 is the first to differ.
+      Foreseen 21 days ahead, after line 3: added 1 user on 2026-03-11.
+      Changed after line 5: added 2 users on 2026-03-21.
+                      old     new
+      part period  182.00  176.12
+      credit used  139.00  134.51
+      due          253.00  251.61
+
+    hold cask
+      Invoice cask-2026-0005 of 2026-08-01 is the first to differ.
+      Foreseen 15 days ahead, after line 12: added 1 user on 2026-07-17.
+                      old     new
+      part period  310.00  300.00
+      credit used  279.00  270.00
+      due          651.00  650.00
+
+    hold dune
+      Invoice dune-2026-0007 of 2026-10-01 is the first to differ.
+      Foreseen 5 days ahead, after line 20: added 2 users on 2026-09-26.
+                      old     new
+      part period  227.33  165.33
+      credit used  227.33  165.33
+      credit left   20.66   41.33
+      due            0.00    0.00
+
+    hold echo
+      Invoice echo-2026-0007 of 2026-10-01 is the first to differ.
+      Foreseen 168 days ahead, after line 23: upgraded to business on 2026-04-16.
+      Changed after line 25: added 1 user on 2026-09-16.
+                 old       new
+      plan     basic  business
+      renewal  27.00    186.00
+      due      58.00    217.00
+    """
+  with_tool(() => { expect run_on(rows) == holding(expected) })
 }
