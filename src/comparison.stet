@@ -13,6 +13,9 @@ pub data Difference {
 
   // This invoice has differed in every forecast since that operation, or since the signup if none.
   since: Operation?,
+
+  // These are the later operations that changed the gap on this invoice, in the log's order.
+  changed_by: List<Operation> = [],
 }
 
 // The history can't be billed from this line on.
