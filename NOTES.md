@@ -8,10 +8,6 @@
   can move only if every figure on every invoice is the same, past invoices included.
 - **Does a pause push the billing day back?** Taken as no, since the calendar is kept. A renewal
   during a pause still issues a numbered invoice, which charges nothing for the month.
-- **Which operation is to blame when two causes overlap?** Taken as the earlier one, even if a later
-  row undoes it and only the second cause is left. That affects the line named, and not the verdict.
-  So the line can be an upgrade while every figure shown comes from a pause. The alternative is to
-  name the last operation that changed the size of the difference, or to list them all.
 - **Is a distant `until` a real date, or a way to write "no end"?** Taken as real. That row and each
   of the customer's later ones is forecast past it, even after a resume. With 2999-12-31, 200
   customers of six rows take over four minutes in place of a second, and 9999-12-31 stops the run.
@@ -49,5 +45,7 @@
   doesn't fit in 64 bits of cents, or a forecast that runs past the year 9999.
 - Once an issued invoice differs, that customer's later rows are read but not applied, since the two
   sides may be on different plans.
-- The report names the operation since which that invoice has differed in every forecast.
+- The `Foreseen` line names the row since which that invoice has differed in every forecast, even if
+  a later row undid what it did. If the invoice stops differing and later differs again, that line
+  and the `Changed` lines start afresh.
 - A customer subscribes once. Names of customers and plans are compared exactly, case included.

@@ -36,6 +36,14 @@ That prints [sample/report.txt](sample/report.txt), which has entries like these
       renewal  72.00    496.00
       due      72.00    496.00
 
+Under the `Foreseen` line comes one for each later row that changed the gap on that invoice, in the
+log's order:
+
+      Changed after line 15: paused on 2026-09-10.
+
+The gap is new minus old for each amount, together with the two plans if they differ. A row that
+moves both sides alike gets no line, and nor does one that comes after the invoice was issued.
+
 It exits with 0 if everyone can move, 1 if someone can't, and 2 with a message if it can't report.
 If Python's process is killed, it exits with 101. It writes no files.
 
@@ -88,8 +96,9 @@ Checked on every call:
 - A change reaches an account only after the renewals up to its date, and before any later one.
 
 Only tested:
-- That no invoice first differs after the forecast ends, and the operation that a difference is
-  traced to. Both are compared with plain runs of both sides for five more years, on any billing day.
+- That no invoice first differs after the forecast ends, and which rows the `Foreseen` and `Changed`
+  lines name. Both are compared with plain runs of both sides for five more years, on any billing
+  day.
 - That looking ahead leaves Python's account alone. The compiler ensures it of the new one.
 - Which changes are refused, and that all the rounding on an invoice comes to less than a cent for
   each change or end of a pause. Both are compared with a day-by-day model.

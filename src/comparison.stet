@@ -1,6 +1,6 @@
 // Replays a customer's history under both sets of rules, and looks ahead after each operation.
 import time { Date }
-import ./billing { History, Invoice, Operation }
+import ./billing { History, Invoice, Money, Operation }
 import ./pairs { Pair }
 import ./runs { Run }
 
@@ -15,7 +15,29 @@ pub data Difference {
   since: Operation?,
 
   // These are the later operations that changed the gap on this invoice, in the log's order.
-  changed_by: List<Operation> = [],
+  // They're shared, since one can change every invoice in a forecast.
+  changed_by: List<Frozen<Operation>> = [],
+}
+
+// Each amount is new minus old.
+type Gap {
+  renewal: Money,
+  part_period: Money,
+  credit_used: Money,
+  due: Money,
+  credit_left: Money,
+  plans: (Text, Text)?,  // These are the old plan and the new, if they differ.
+}
+
+fn Gap.between(older: Invoice, newer: Invoice) -> Gap {
+  Gap {
+    renewal: newer.totals.renewal - older.totals.renewal,
+    part_period: newer.totals.part_period - older.totals.part_period,
+    credit_used: newer.totals.credit_used - older.totals.credit_used,
+    due: newer.totals.due - older.totals.due,
+    credit_left: newer.totals.credit_left - older.totals.credit_left,
+    plans: if older.plan == newer.plan { none } else { (older.plan, newer.plan) },
+  }
 }
 
 // The history can't be billed from this line on.
@@ -54,14 +76,20 @@ fn forecast(pair: Pair, horizon: Date) -> List<(Invoice, Invoice)> {
 // What the latest forecast found.
 type Outlook {
   horizon: Date,  // No operation so far has named a later date.
-  latest: Operation? = none,
+  latest: Frozen<Operation>? = none,
   differences: Map<Date, Difference> = Map(),  // These are in the order of their invoices.
 }
 
-// A difference that was already foreseen keeps its cause. A new one is the latest operation's.
-fn Outlook.explain(self, older: Invoice, newer: Invoice) -> Difference {
-  since = if @differences.get(newer.date) is some(foreseen) { foreseen.since } else { @latest }
-  Difference { older, newer, since }
+// A difference that was already foreseen keeps its causes. A new one is the latest operation's.
+// The foreseen one is taken out, since copying its list after every row would take quadratic time.
+fn Outlook.explain(edit self, older: Invoice, newer: Invoice) -> Difference {
+  var foreseen = @differences.swap_remove(newer.date)
+    else return Difference { older, newer, since: @latest?.value }
+  if Gap.between(older, newer) != Gap.between(foreseen.older, foreseen.newer) {
+    foreseen.changed_by.push(@latest else panic("only an operation changes a forecast"))
+  }
+
+  Difference { ..foreseen, older, newer }
 }
 
 // The first of the differences comes from carrying `run` on, to well past the horizon.
@@ -79,8 +107,19 @@ fn Outlook.refresh(edit self, pair: Pair) {
   claim if succeeds { @is_current(pair.run) }
   claim @horizon == old @horizon
 
-  @differences =
-    Map.of(forecast(pair, @horizon), ((older, newer)) => (newer.date, @explain(older, newer)))
+  differing = forecast(pair, @horizon)
+  var explained = Map<Date, Difference>()
+  for at, (older, newer) in differing {
+    invariant explained.size == at
+    invariant every index, entry in explained.entry_list() {
+      entry.key == differing[index].1.date
+        and (entry.value.older, entry.value.newer) == differing[index]
+    }
+
+    explained[newer.date] = @explain(older, newer)
+  }
+
+  @differences = explained
 }
 
 fn last_date_named(operation: Operation) -> Date {
@@ -134,7 +173,7 @@ fn replay(history: History, edit line: Int) -> Difference? {
       if pair.renew() is some((older, newer)) { return outlook.explain(older, newer) }
     }
 
-    outlook.latest = operation
+    outlook.latest = Frozen.of(operation)
     pair.apply(operation)
     outlook.horizon = max(outlook.horizon, last_date_named(operation))
     outlook.refresh(pair)

@@ -69,14 +69,14 @@ fn written_gap(older: Invoice, newer: Invoice) -> Text {
 fn plain_difference(log: History) -> Difference? {
   (older, newer) = try differing_invoices(log, log.operations.size, 60).first()
   count_before = log.operations.count(operation => operation.date < newer.date)
-  var gap_after = written_gap(older, newer), changed_by = List<Operation>()
+  var gap_after = written_gap(older, newer), changed_by = List<Frozen<Operation>>()
   for count in reverse 0..count_before {
     operation = log.operations[count]
     forecast = differing_invoices(log, count, 12)
     foreseen = forecast.first_where(invoices => invoices.1.date == newer.date)
       else return Difference { older, newer, since: operation, changed_by }
     gap_before = written_gap(foreseen.0, foreseen.1)
-    if gap_before != gap_after { changed_by.insert(0, operation) }
+    if gap_before != gap_after { changed_by.insert(0, Frozen.of(operation)) }
     gap_after = gap_before
   }
 

@@ -1,7 +1,7 @@
 // The text that the command prints.
 import time
 import unicode
-import ./billing { Change, Invoice }
+import ./billing { Change, Invoice, Operation }
 import ./comparison { Difference }
 
 pub data Verdict { customer: Text, difference: Difference? }
@@ -28,13 +28,18 @@ fn explanation(difference: Difference) -> Text {
   invoice = difference.older
   "Invoice {invoice.number} of {invoice.date} is the first to differ.\n"
     + "Foreseen {origin(difference)}.\n"
+    + difference.changed_by.map(operation => "Changed after {cite(operation)}.\n").join("")
     + side_by_side(difference.older, difference.newer)
 }
 
 fn origin(difference: Difference) -> Text {
   operation = difference.since else return "at the signup"
   notice = time.days_between(operation.date, difference.older.date).with_noun("day", "days")
-  "{notice} ahead, after line {operation.line}: {describe(operation.change)} on {operation.date}"
+  "{notice} ahead, after {cite(operation)}"
+}
+
+fn cite(operation: Operation) -> Text {
+  "line {operation.line}: {describe(operation.change)} on {operation.date}"
 }
 
 fn describe(change: Change) -> Text {
