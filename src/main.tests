@@ -154,3 +154,43 @@ test "a hold names no row that left the gap alone" with scenarios {
     """
   with_tool(() => { expect run_on(rows) == holding(expected) })
 }
+
+test "a placeholder for no end is refused, with what to write instead" with scenarios {
+  rows = """
+    2026-04-01,bolt,subscribe,basic,3,
+    2026-04-01,acme,subscribe,team,5,
+    2026-04-16,acme,pause,,,9999-12-31
+    """
+  message = "log: line 4: the until column can't be after 2036-12-31; an empty until means no end"
+  with_tool(() => { expect run_on(rows) == refusal(message) })
+}
+
+test "a far-off until is refused even if its customer is already held" with scenarios {
+  rows = """
+    2026-03-01,acme,subscribe,team,5,
+    2026-03-16,acme,add_users,,1,
+    2026-12-31,acme,downgrade,basic,,2037-01-01
+    """
+  message = "log: line 4: the until column can't be after 2036-12-31"
+  with_tool(() => { expect run_on(rows) == refusal(message) })
+}
+
+test "a row may name the last day of the tenth year after its own" with scenarios {
+  rows = """
+    2026-01-01,acme,subscribe,team,5,
+    2026-01-01,acme,downgrade,basic,,2036-12-31
+    2026-04-16,acme,upgrade,business,,
+    """
+  expected = """
+    0 of 1 customer can be moved over.
+
+    hold acme
+      Invoice acme-2037-0133 of 2037-01-01 is the first to differ.
+      Foreseen 3,913 days ahead, after line 4: upgraded to business on 2026-04-16.
+                 old       new
+      plan     basic  business
+      renewal  45.00    310.00
+      due      45.00    310.00
+    """
+  with_tool(() => { expect run_on(rows) == holding(expected) })
+}
