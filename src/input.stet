@@ -68,8 +68,23 @@ LogRow is csv.Csv
 
 data Mistake { reason: Text }
 
+// A forecast runs past every date that a history names, so a far-off one would stall it.
+pub spec fn names_no_far_date(history: History) -> Bool {
+  every operation in history.operations {
+    match operation.change {
+      :downgrade(downgrade) => downgrade.not_before.year - operation.date.year <= 10
+      :pause(some(until)) => until.year - operation.date.year <= 10
+      :upgrade(_) | :add_users(_) | :pause(none) | :resume => true
+    }
+  }
+}
+
 // Returns each customer's history, in the order of their first rows.
 pub fn read_log(text: Str, plans: Map<Text, Plan>) -> List<History> {
+  claim if succeeds {
+    every history in result { names_no_far_date(history) }
+  }
+
   var reader = csv.named_reader(text, ','), histories = Map<Text, History>()
   check_header(reader, ["date", "customer", "action", "plan", "users", "until"])
   while reader.next() {

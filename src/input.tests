@@ -140,3 +140,28 @@ test "a row is refused just if it's dated before its customer's last" (rows: Lis
 
   expect complaint(price_list, log) == ""
 }
+
+type Years = Int where 0 <= it <= 12
+
+test "an until is refused just if it's past the tenth year after its own row's" (
+  date: LogDate,
+  years: Years,
+  other: LogDate,
+) {
+  (cells, advice) = each(("downgrade,basic,", ""), ("pause,,", "; an empty until means no end"))
+  start = "date,customer,action,plan,users,until\n0001-01-01,acme,subscribe,team,1,\n"
+  for candidate in [
+    Date.of(other.year, other.month, other.day),
+    Date.of(date.year + years, other.month, other.day),
+    Date.of(date.year + 10, 12, 31),
+    Date.of(date.year + 11, 1, 1),
+  ] {
+    until = candidate else continue
+    expect complaint(price_list, "{start}{date},acme,{cells},{until}")
+      == if until.year - date.year <= 10 {
+        ""
+      } else {
+        "line 3: the until column can't be after {(date.year + 10).zero_pad(4)}-12-31{advice}"
+      }
+  }
+}
