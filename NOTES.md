@@ -8,10 +8,6 @@
   can move only if every figure on every invoice is the same, past invoices included.
 - **Does a pause push the billing day back?** Taken as no, since the calendar is kept. A renewal
   during a pause still issues a numbered invoice, which charges nothing for the month.
-- **Is a distant `until` a real date, or a way to write "no end"?** Taken as real. That row and each
-  of the customer's later ones is forecast past it, even after a resume. With 2999-12-31, 200
-  customers of six rows take over four minutes in place of a second, and 9999-12-31 stops the run.
-  The alternative is to refuse dates more than some years ahead, or to read them as no end.
 - **May a customer move during a pause that has no end date?** Taken as yes, if nothing differs
   while it lasts. The two sides can still differ on a later resume, partway through a period that
   isn't 30 days long. The alternative is to hold them until they resume.

@@ -65,6 +65,10 @@ date order. Leave empty the cells that an action doesn't use.
 | `pause` | optional `until` | Stops service and credits the unused days. Service starts again on `until`. |
 | `resume` | | Ends a pause. |
 
+An `until` can't fall in a year more than ten after the year of its row's `date`. So a row dated in
+2026 may name 2036-12-31, but not 2037-01-01. A later one stops the run, even if its customer is
+already held.
+
 ## What's proved and what's tested
 
 Proved of the new rules, from the signup to the invoices, for any operations that they accept:
@@ -84,6 +88,7 @@ Proved of each verdict that's given, whatever Python answers:
 - A customer is held only for two invoices that differ, and no earlier ones do.
 - Every customer who was read gets their own verdict. The exit code is 0 only if the report was
   printed and nobody is held, or for `--help`.
+- No forecast is made for an `until` that's past the limit.
 
 Those proofs stop at the end of the forecast. They take Python's answers as they come, and its copy
 of an account as a true one. They start after the files are read, and end before the report is
@@ -102,7 +107,8 @@ Only tested:
 - That looking ahead leaves Python's account alone. The compiler ensures it of the new one.
 - Which changes are refused, and that all the rounding on an invoice comes to less than a cent for
   each change or end of a pause. Both are compared with a day-by-day model.
-- That a valid log gets its verdicts, and doesn't stop the run.
+- That a valid log gets its verdicts, and doesn't stop the run, and that an `until` past the limit
+  does stop it.
 - That a customer's rows are refused if they're out of date order. The proofs rely on this to know
   that an upgrade came later than a downgrade.
 - The Python, reading the files, and the report's text, including who's listed under `move`.

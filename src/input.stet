@@ -3,6 +3,9 @@ import csv
 import time { Date }
 import ./billing { Amount, Change, Downgrade, History, Operation, Plan, Signup, Users }
 
+// An `until` may fall this many years after the year of its row.
+const max_years_ahead = 10
+
 pub data BadRow { line: Int, reason: Text }
 
 pub BadRow is Shown {
@@ -88,6 +91,8 @@ pub fn read_log(text: Str, plans: Map<Text, Plan>) -> List<History> {
   var reader = csv.named_reader(text, ','), histories = Map<Text, History>()
   check_header(reader, ["date", "customer", "action", "plan", "users", "until"])
   while reader.next() {
+    invariant every _, history in histories { names_no_far_date(history) }
+
     row = reader.decode<LogRow>()
     add_row(edit histories, row, reader.line, plans) catch e {
       fail BadRow { line: reader.line, reason: e.reason }
@@ -102,6 +107,7 @@ fn add_row(edit histories: Map<Text, History>, row: LogRow, line: Int, plans: Ma
     fail Mistake { reason: "{row.action} doesn't use the {column} column" }
   }
 
+  row.check_until()
   change: Change = match row.action {
     :subscribe => return add_customer(edit histories, History { line, signup: row.signup(plans) })
     :upgrade => :upgrade(row.named_plan(plans))
@@ -134,6 +140,16 @@ fn LogRow.stray_cell(self) -> Str? {
   if @users is not none and not @action.takes_users { return "users" }
   if @until is not none and not @action.takes_until { return "until" }
   none
+}
+
+// Exports often write "no end" as a far-off date.
+fn LogRow.check_until(self) {
+  last_year = @date.year + max_years_ahead
+  if @until is some(until) and until.year > last_year {
+    last_date = Date { year: last_year, month: 12, day: 31 }
+    advice = if @action is :pause { "; an empty until means no end" } else { "" }
+    fail Mistake { reason: "the until column can't be after {last_date}{advice}" }
+  }
 }
 
 fn LogRow.signup(self, plans: Map<Text, Plan>) -> Signup {
