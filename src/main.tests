@@ -40,7 +40,6 @@ test "the exit code is 0 if nobody is held back" with scenarios {
   with_tool(() => {
     expect run_on(signup)
       == CommandResult { stdout: "1 of 1 customer can be moved over.\n\nmove acme\n" }
-    expect run_on("") == CommandResult { stdout: "0 of 0 customers can be moved over.\n" }
   })
 }
 
@@ -193,4 +192,10 @@ test "a row may name the last day of the tenth year after its own" with scenario
       due      45.00    310.00
     """
   with_tool(() => { expect run_on(rows) == holding(expected) })
+}
+
+test "a log with no rows is refused" with scenarios {
+  with_tool(() => {
+    expect run_on("") == refusal("log: the log has no customers")
+  })
 }
