@@ -77,6 +77,9 @@ fn main() -> u8 {
   // `cli.report` answers --help, which is the only success that has no report.
   claim if result == 0 { io.write_stdout returned _ or cli.report returned 0 }
 
+  // A report on nobody would read as a go-ahead.
+  claim before report.text(reported) { reported.size > 0 }
+
   claim before comparison.first_difference(history) { input.names_no_far_date(history) }
 
   options = cli.read<Options>("plan-changes") catch e { return cli.report(e) }
