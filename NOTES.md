@@ -11,9 +11,8 @@
 - **May a customer move during a pause that has no end date?** Taken as yes, if nothing differs
   while it lasts. The two sides can still differ on a later resume, partway through a period that
   isn't 30 days long. The alternative is to hold them until they resume.
-- **Should an export that may be incomplete be refused?** Taken as no, unless a column is missing or
-  a row is invalid. A log with only its header exits with 0, and a price list that's cut off at
-  `business,6` is read as 6.00. The alternative is to require a row, and a line break at the end.
+- **Should a file that doesn't end in a line break be refused?** Taken as no, so a price list that's
+  cut off at `business,6` is read as 6.00.
 
 ## Rules that must always hold
 1. No day of service is billed twice.

@@ -54,7 +54,7 @@ and all of the customer's later ones, so leave it empty for a pause that has no 
 advance.
 
 **The log** has the columns `date,customer,action,plan,users,until`, with each customer's rows in
-date order. Leave empty the cells that an action doesn't use.
+date order. Leave empty the cells that an action doesn't use. A log with no rows is refused.
 
 | Action | Cells | What it does |
 |-|-|-|
@@ -88,6 +88,7 @@ Proved of each verdict that's given, whatever Python answers:
 - A customer is held only for two invoices that differ, and no earlier ones do.
 - Every customer who was read gets their own verdict. The exit code is 0 only if the report was
   printed and nobody is held, or for `--help`.
+- There's never a report on no customers.
 - No forecast is made for an `until` that's past the limit.
 
 Those proofs stop at the end of the forecast. They take Python's answers as they come, and its copy

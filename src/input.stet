@@ -12,6 +12,12 @@ pub BadRow is Shown {
   fn text(self) -> Text { "line {@line}: {@reason}" }
 }
 
+pub data NoCustomers {}
+
+pub NoCustomers is Shown {
+  fn text(self) -> Text { "the log has no customers" }
+}
+
 // Names go into the report, where a line break could forge a verdict.
 type Name = Text where is_printable(it), "can't be blank or have control characters"
 
@@ -37,7 +43,7 @@ pub fn read_plans(text: Str) -> Map<Text, Plan> {
   plans
 }
 
-// Without this, an empty export would pass as a log in which nobody's invoices differ.
+// This names the column that's missing, even in a file that has no rows to decode.
 fn check_header(reader: csv.Reader, columns: [Str]) {
   for column in columns {
     if not reader.names.has(column) {
@@ -85,7 +91,7 @@ pub spec fn names_no_far_date(history: History) -> Bool {
 // Returns each customer's history, in the order of their first rows.
 pub fn read_log(text: Str, plans: Map<Text, Plan>) -> List<History> {
   claim if succeeds {
-    every history in result { names_no_far_date(history) }
+    result.size > 0 and every history in result { names_no_far_date(history) }
   }
 
   var reader = csv.named_reader(text, ','), histories = Map<Text, History>()
@@ -99,6 +105,7 @@ pub fn read_log(text: Str, plans: Map<Text, Plan>) -> List<History> {
     }
   }
 
+  if histories.is_empty() { fail NoCustomers {} }
   histories.values()
 }
 

@@ -65,6 +65,11 @@ expect complaint(price_list, "") == "line 1: there's no date column"
 expect complaint(opening, price_list) == "line 1: there's no price column"
 expect complaint(price_list + "team,31", opening) == "line 5: team is listed twice"
 
+test "blank lines don't count as rows" {
+  log = "date,customer,action,plan,users,until{each("", "\n", "\r\n", "\n\n\n")}"
+  expect complaint(price_list, log) == "the log has no customers"
+}
+
 test "a price is a whole number of cents, and isn't negative" {
   expect read_plans("plan,price\nteam,{each("-1", "0.001", "")}") fails csv.RecordError { .. }
 }
