@@ -199,3 +199,25 @@ test "a log with no rows is refused" with scenarios {
     expect run_on("") == refusal("log: the log has no customers")
   })
 }
+
+test "a long name is listed under its own verdict" with scenarios {
+  rows = """
+    2026-03-01,Northwind Traders International Holdings Ltd,subscribe,team,5,
+    2026-03-16,Northwind Traders International Holdings Ltd,add_users,,1,
+    2026-04-01,Contoso Pharmaceuticals and Laboratories Inc,subscribe,basic,3,
+    """
+  expected = """
+    1 of 2 customers can be moved over.
+
+    move Contoso Pharmaceuticals and Laboratories Inc
+
+    hold Northwind Traders International Holdings Ltd
+      Invoice Northwind Traders International Holdings Ltd-2026-0002 of 2026-04-01 is the first to differ.
+      Foreseen 16 days ahead, after line 3: added 1 user on 2026-03-16.
+                      old     new
+      part period   96.00   92.90
+      credit used   80.00   77.41
+      due          196.00  195.49
+    """
+  with_tool(() => { expect run_on(rows) == holding(expected) })
+}
