@@ -88,12 +88,13 @@ Proved of each verdict that's given, whatever Python answers:
 - A customer is held only for two invoices that differ, and no earlier ones do.
 - Every customer who was read gets their own verdict. The exit code is 0 only if the report was
   printed and nobody is held, or for `--help`.
+- The report lists each of them exactly once, under `move` if they're cleared and under `hold` if
+  not, whatever their name. No other line begins with either word.
 - There's never a report on no customers.
 - No forecast is made for an `until` that's past the limit.
 
 Those proofs stop at the end of the forecast. They take Python's answers as they come, and its copy
-of an account as a true one. They start after the files are read, and end before the report is
-worded.
+of an account as a true one. They don't show that the rows which were read are those in the files.
 
 Checked on every call:
 - A short month never permanently shifts a billing day. Each date from Python's calendar has to be
@@ -112,7 +113,7 @@ Only tested:
   does stop it.
 - That a customer's rows are refused if they're out of date order. The proofs rely on this to know
   that an upgrade came later than a downgrade.
-- The Python, reading the files, and the report's text, including who's listed under `move`.
+- The Python, reading the files, and the report's text apart from its `move` and `hold` lines.
 
 ## Where things are
 

@@ -22,7 +22,18 @@ pub NoCustomers is Shown {
 type Name = Text where is_printable(it), "can't be blank or have control characters"
 
 fn is_printable(name: Str) -> Bool {
+  claim if result { not name.has('\n') } by { line_break_is_a_char(name) }
+
   not name.is_blank() and not name.chars.any(char => char < ' ' or char.is_unsafe_to_print())
+}
+
+proof fn line_break_is_a_char(text: Str) {
+  claim if text.has('\n') { utf8_chars(text).has('\n') }
+
+  if text.find('\n') is some(at) {
+    utf8_chars_cut(text, at)
+    prove utf8_chars(text.bytes[at..]).first() == '\n'
+  }
 }
 
 data PlanRow { plan: Name, price: Amount }
@@ -94,10 +105,19 @@ pub fn read_log(text: Str, plans: Map<Text, Plan>) -> List<History> {
     result.size > 0 and every history in result { names_no_far_date(history) }
   }
 
+  // Each customer can have a line of their own in the report.
+  claim if succeeds {
+    result.all_distinct(history => history.signup.customer)
+      and every history in result { not history.signup.customer.has('\n') }
+  }
+
   var reader = csv.named_reader(text, ','), histories = Map<Text, History>()
   check_header(reader, ["date", "customer", "action", "plan", "users", "until"])
   while reader.next() {
     invariant every _, history in histories { names_no_far_date(history) }
+    invariant every name, history in histories {
+      history.signup.customer == name and not name.has('\n')
+    }
 
     row = reader.decode<LogRow>()
     add_row(edit histories, row, reader.line, plans) catch e {

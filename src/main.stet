@@ -68,6 +68,8 @@ fn main() -> u8 {
     }
   }
 
+  claim io.write_stdout.calls.size <= 1
+  claim never uses Stdout except [io.write_stdout, cli.read, cli.report]
   claim every judge_customers returned judged {
     result != 0 or every verdict in judged { verdict.difference is none }
   }

@@ -8,20 +8,94 @@ pub data Verdict { customer: Text, difference: Difference? }
 
 pub fn Verdict.can_move(self) -> Bool { @difference is none }
 
+// These are the lines that a script would pick out of the report.
+spec fn lines_under(heading: [u8], report: [u8]) -> [[u8]] {
+  report.parts('\n').filter(line => line.starts_with(heading))
+}
+
+spec fn move_lines(verdicts: [Verdict]) -> [[u8]] {
+  verdicts
+    .filter(verdict => verdict.difference is none)
+    .map(verdict => "move ".bytes + verdict.customer.bytes)
+}
+
+spec fn hold_lines(verdicts: [Verdict]) -> [[u8]] {
+  verdicts
+    .filter(verdict => verdict.difference is not none)
+    .map(verdict => "hold ".bytes + verdict.customer.bytes)
+}
+
 pub fn text(verdicts: [Verdict]) -> Text {
+  proved require every verdict in verdicts { not verdict.customer.has('\n') }
+
+  // Every customer is listed exactly once, and under `move` only if no invoice of theirs differs.
+  claim lines_under("move ", result) == move_lines(verdicts)
+  claim lines_under("hold ", result) == hold_lines(verdicts)
+
   movable = verdicts.filter(verdict => verdict.can_move())
   customers = verdicts.size.with_noun("customer", "customers")
-  var report = "{movable.size.with_commas()} of {customers} can be moved over.\n"
-  if not movable.is_empty() { report.add("\n") }
-  for verdict in movable { report.add("move {verdict.customer}\n") }
-  for verdict in verdicts {
+  var report = ""
+  add_line(edit report, "{movable.size.with_commas()} of {customers} can be moved over.")
+  if not movable.is_empty() { add_line(edit report, "") }
+  for at, verdict in movable {
+    invariant is_whole_lines(report)
+    invariant lines_under("move ", report)
+      == movable[..at].map(each => "move ".bytes + each.customer.bytes)
+    invariant lines_under("hold ", report).is_empty()
+
+    add_line(edit report, "move {verdict.customer}")
+  }
+
+  for at, verdict in verdicts {
+    invariant is_whole_lines(report)
+    invariant lines_under("move ", report) == move_lines(verdicts)
+    invariant lines_under("hold ", report) == hold_lines(verdicts[..at])
+
     if verdict.difference is some(difference) {
-      report.add("\nhold {verdict.customer}\n")
-      for line in explanation(difference).lines() { report.add("  {line}\n") }
+      add_line(edit report, "")
+      add_line(edit report, "hold {verdict.customer}")
+      for line in explanation(difference).lines() {
+        invariant is_whole_lines(report)
+        invariant lines_under("move ", report) == move_lines(verdicts)
+        invariant lines_under("hold ", report) == hold_lines(verdicts[..at + 1])
+
+        add_line(edit report, "  {line}")
+      }
     }
   }
 
   report
+}
+
+spec fn is_whole_lines(report: [u8]) -> Bool { report.is_empty() or report.last() == '\n' }
+
+fn add_line(edit report: Text, line: Str) {
+  proved require is_whole_lines(report) and not line.has('\n')
+  claim is_whole_lines(report)
+  claim lines_under("move ", report)
+    == lines_under("move ", old report) + if line.starts_with("move ") { [line.bytes] } else { [] }
+  claim lines_under("hold ", report)
+    == lines_under("hold ", old report) + if line.starts_with("hold ") { [line.bytes] } else { [] }
+
+  proof one_more_line("move ", report, line)
+  proof one_more_line("hold ", report, line)
+  report.add("{line}\n")
+}
+
+// Adding a line leaves the earlier ones as they were.
+proof fn one_more_line(heading: [u8], report: [u8], line: [u8]) {
+  require heading.size > 0, is_whole_lines(report), not line.has('\n')
+  claim lines_under(heading, report + line + ['\n'])
+    == lines_under(heading, report) + if line.starts_with(heading) { [line] } else { [] }
+
+  parts_join(line, '\n', [])
+  if not report.is_empty() {
+    earlier = report[..report.size - 1]
+    prove report == earlier + ['\n'] + []
+    prove report + line + ['\n'] == earlier + ['\n'] + (line + ['\n'])
+    parts_join(earlier, '\n', [])
+    parts_join(earlier, '\n', line + ['\n'])
+  }
 }
 
 fn explanation(difference: Difference) -> Text {

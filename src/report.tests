@@ -15,17 +15,19 @@ fn extra_user(since: Operation?) -> Difference {
   Difference { older: plain_invoice(), newer: Invoice { ..plain_invoice(), users: 2 }, since }
 }
 
-test "each customer is listed once, under their own verdict" (holds: List<Bool>) {
+test "each customer is listed once, under their own verdict" (customers: List<(Text, u8, Bool)>) {
   var verdicts = List<Verdict>(), moved = List<Text>(), held = List<Text>()
-  for at, is_held in holds {
-    if is_held { held.push("hold c{at}") } else { moved.push("move c{at}") }
+  for at, (word, repeats, is_held) in customers {
+    // The reader refuses a name that has a line break.
+    customer = "c{at}" + word.replace("\n", "").replace("\r", "").repeat(repeats)
+    if is_held { held.push("hold {customer}") } else { moved.push("move {customer}") }
     difference = if is_held { some(extra_user(none)) } else { none }
-    verdicts.push(Verdict { customer: "c{at}", difference })
+    verdicts.push(Verdict { customer, difference })
   }
 
   report = text(verdicts)
   headings = report.lines().filter(line => not line.is_empty() and not line.starts_with(" "))
-  expect headings[0].starts_with("{moved.size} of {holds.size} customer")
+  expect headings[0].starts_with("{moved.size} of {customers.size} customer")
   expect headings[1..].join("\n") == (moved + held).join("\n")
 }
 
