@@ -1,18 +1,9 @@
 # Notes
 
 ## Open questions
-- **What does the older module get wrong?** SPEC.md only says which parts to replace. It's written
-  here with three faults: every month counts as 30 days, an upgrade leaves a pending downgrade in
-  place, and a change during a pause is billed as if there were no pause.
-- **May a customer move if the new rules are only cheaper, or a cent apart?** Taken as no. A customer
-  can move only if every figure on every invoice is the same, past invoices included.
-- **Does a pause push the billing day back?** Taken as no, since the calendar is kept. A renewal
-  during a pause still issues a numbered invoice, which charges nothing for the month.
-- **May a customer move during a pause that has no end date?** Taken as yes, if nothing differs
-  while it lasts. The two sides can still differ on a later resume, partway through a period that
-  isn't 30 days long. The alternative is to hold them until they resume.
-- **Should a file that doesn't end in a line break be refused?** Taken as no, so a price list that's
-  cut off at `business,6` is read as 6.00.
+- **Should a far-off `date` be refused too?** Taken as no, since only `until` was given a limit. So an
+  export that writes "no end" as a `resume` dated 9999-12-31 stops the run at that line, with
+  "ValueError: year 10000 is out of range".
 
 ## Rules that must always hold
 1. No day of service is billed twice.
@@ -22,8 +13,19 @@
 5. Every charge and credit reaches the invoices exactly once.
 6. Nobody is cleared to move if one of their invoices would change.
 7. Looking ahead never changes an account.
+8. Every customer is listed exactly once, under `move` only if none of their invoices would change.
+9. Since the row in the `Foreseen` line, the gap on that invoice has changed at the rows listed, and
+   at no others.
 
 ## Other rules
+- The older module keeps its three faults: every month counts as 30 days, an upgrade leaves a pending
+  downgrade in place, and a change during a pause is billed as if there were no pause.
+- Any difference holds a customer, even a cent, and even on a past invoice.
+- A pause doesn't move the billing day. A renewal during one still issues a numbered invoice, which
+  charges nothing for the month.
+- A customer may be cleared during a pause that has no end date, if nothing differs while it lasts.
+- A file's last line needs no line break, so a price list that's cut off at `business,6` is read as
+  6.00.
 - A renewal comes before the operations dated that day, so a downgrade made on a billing date waits a
   month. Operations on one day go in the order of their rows.
 - A mid-period change credits the rest of the period at the old rate and charges it at the new one,

@@ -221,3 +221,11 @@ test "a long name is listed under its own verdict" with scenarios {
     """
   with_tool(() => { expect run_on(rows) == holding(expected) })
 }
+
+test "a pause with no end can be cleared, and a last line needs no line break" with scenarios {
+  with_tool(() => {
+    write_file("plans", "plan,price\nbasic,9.00\nteam,30.00\nbusiness,62.00")
+    expect run_on("2026-04-01,acme,subscribe,business,5,\n2026-04-16,acme,pause,,,")
+      == CommandResult { stdout: "1 of 1 customer can be moved over.\n\nmove acme\n" }
+  })
+}
