@@ -22,18 +22,9 @@ pub NoCustomers is Shown {
 type Name = Text where is_printable(it), "can't be blank or have control characters"
 
 fn is_printable(name: Str) -> Bool {
-  claim if result { not name.has('\n') } by { line_break_is_a_char(name) }
+  claim if result { not name.has('\n') }
 
   not name.is_blank() and not name.chars.any(char => char < ' ' or char.is_unsafe_to_print())
-}
-
-proof fn line_break_is_a_char(text: Str) {
-  claim if text.has('\n') { utf8_chars(text).has('\n') }
-
-  if text.find('\n') is some(at) {
-    utf8_chars_cut(text, at)
-    prove utf8_chars(text.bytes[at..]).first() == '\n'
-  }
 }
 
 data PlanRow { plan: Name, price: Amount }

@@ -78,7 +78,7 @@ fn add_line(edit report: Text, line: Str) {
     == lines_under("hold ", old report) + if line.starts_with("hold ") { [line.bytes] } else { [] }
 
   proof one_more_line("move ", report, line)
-  proof one_more_line("hold ", report, line)
+  proof one_more_line("hold ", report, line)  // The second claim holds for the same reason.
   report.add("{line}\n")
 }
 
@@ -93,7 +93,6 @@ proof fn one_more_line(heading: [u8], report: [u8], line: [u8]) {
     earlier = report[..report.size - 1]
     prove report == earlier + ['\n'] + []
     prove report + line + ['\n'] == earlier + ['\n'] + (line + ['\n'])
-    parts_join(earlier, '\n', [])
     parts_join(earlier, '\n', line + ['\n'])
   }
 }
