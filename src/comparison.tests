@@ -1,4 +1,4 @@
-import ./billing { Amount, Change, Plan, Signup }
+import ./billing { Amount, Change, Plan, Signup, Totals }
 import ./legacy { Legacy }
 import ./samples { basic, business, day, downgrade_to, signup_on, team }
 
@@ -101,3 +101,29 @@ test "a refused operation or a wrong calendar gives no verdict" {
     reason: "the older calendar is wrong: it bills on 2026-05-02 after 2026-04-01",
   }
 }
+
+fn invoice_for(plan: Str, cents: [Int]) -> Invoice {
+  [renewal, part_period, credit_used, due, credit_left] =
+    cents.map(count => Amount.units(count)) else panic("an invoice has five amounts")
+  totals = Totals { renewal, part_period, credit_used, due, credit_left }
+  Invoice { number: "a-2", date: day("2026-05-01"), plan, users: 1, totals }
+}
+
+// A drawn log seldom moves just one amount, or just one of two plans that differ.
+test "any one amount changes the gap, unless it moves on both sides" (cents: [(u32, u32); 5]) {
+  var older = cents.map(both => Int(both.0)), newer = cents.map(both => Int(both.1))
+  at = each(0..5)
+  gap = Gap.between(invoice_for("team", older), invoice_for("team", newer))
+  older[at] += 1
+  expect Gap.between(invoice_for("team", older), invoice_for("team", newer)) != gap
+  newer[at] += 1
+  expect Gap.between(invoice_for("team", older), invoice_for("team", newer)) == gap
+}
+
+fn plan_gap(older: Str, newer: Str) -> Gap {
+  Gap.between(invoice_for(older, [0; 5]), invoice_for(newer, [0; 5]))
+}
+
+expect plan_gap("basic", "business") != plan_gap("basic", "team")
+expect plan_gap("basic", "business") != plan_gap("team", "business")
+expect plan_gap("basic", "basic") == plan_gap("team", "team")
