@@ -1,26 +1,32 @@
 # Notes
 
 ## Open questions
-- **Should a far-off `date` be refused too?** Taken as no, since only `until` was given a limit. So an
-  export that writes "no end" as a `resume` dated 9999-12-31 stops the run at that line, with
-  "ValueError: year 10000 is out of range".
+- **Should a `Can move from` date after 2099-12-31 be allowed as a cutover?** Taken as no. The date is
+  printed, since the limit doesn't apply to it, but `--cutover` refuses it like any other. So there,
+  rule 12 says what that cutover would list if it were allowed.
 
 ## Rules that must always hold
 1. No day of service is billed twice.
-2. Credit for unused time never exceeds what was charged for it.
+2. Credit for unused time never exceeds what was charged for it. Credit that the older module gave
+   before a handover is taken over in full, even if it was too much.
 3. A later upgrade cancels a pending downgrade.
 4. A short month never permanently shifts a customer's billing day.
 5. Every charge and credit reaches the invoices exactly once.
-6. Nobody is cleared to move if one of their invoices would change.
+6. A customer is cleared to move exactly when none of their invoices would change. With a cutover,
+   only those dated on or after it count.
 7. Looking ahead never changes an account.
-8. Every customer is listed exactly once, under `move` only if none of their invoices would change.
-9. Since the row in the `Foreseen` line, the gap on that invoice has changed at the rows listed, and
-   at no others.
+8. Every customer is listed exactly once, under `move` only if they're cleared.
+9. Since the row or the handover in the `Foreseen` line, the gap on that invoice has changed at the
+   rows listed, and at no others.
+10. A handover loses no credit and makes none up, and rules 1 to 5 hold from there on.
+11. Time grows only in proportion to a customer's history.
+12. A hold's `Can move from` date is true: that cutover lists the customer under `move`, and no
+    earlier one does.
 
 ## Other rules
 - The older module keeps its three faults: every month counts as 30 days, an upgrade leaves a pending
   downgrade in place, and a change during a pause is billed as if there were no pause.
-- Any difference holds a customer, even a cent, and even on a past invoice.
+- Any difference holds a customer, even a cent. Without a cutover, so does one on a past invoice.
 - A pause doesn't move the billing day. A renewal during one still issues a numbered invoice, which
   charges nothing for the month.
 - A customer may be cleared during a pause that has no end date, if nothing differs while it lasts.
@@ -39,9 +45,15 @@
 - An upgrade that doesn't cost more, a downgrade that doesn't cost less, a pause during a pause or
   that doesn't end after it starts, and a resume outside a pause are refused.
 - One bad row or refused operation stops the whole run, and names its line. So does an amount that
-  doesn't fit in 64 bits of cents, or a forecast that runs past the year 9999.
-- Once an issued invoice differs, that customer's later rows are read but not applied, since the two
-  sides may be on different plans.
+  doesn't fit in 64 bits of cents.
+- A cutover or a row's `date` is refused if it's after 2099-12-31, or in the year 0.
+- Without a cutover, once an issued invoice differs, that customer's later rows are read but not
+  applied, since the two sides may be on different plans. With one, every row has to suit the older
+  module, and it doesn't matter if a held customer's later row wouldn't suit the new rules' plan.
+- A row dated on the day of the handover's invoice comes after the handover. A pause that ends on
+  that day, or a downgrade that takes effect on it, gets no `Keeps` or `Drops` line.
+- The month that the handover's invoice charged for isn't charged again. A change during it is
+  credited by the new rules, as a share of that charge.
 - The `Foreseen` line names the row since which that invoice has differed in every forecast, even if
   a later row undid what it did. If the invoice stops differing and later differs again, that line
   and the `Changed` lines start afresh.
