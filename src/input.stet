@@ -3,6 +3,9 @@ import csv
 import time { Date }
 import ./billing { Amount, Change, Downgrade, History, Operation, Plan, Signup, Users }
 
+// Neither a row nor a cutover may be dated after this year.
+pub const max_year = 2099
+
 // An `until` may fall this many years after the year of its row.
 const max_years_ahead = 10
 
@@ -81,8 +84,8 @@ data Mistake { reason: Text }
 
 // A forecast runs past every date that a history names, so a far-off one would stall it.
 pub spec fn names_no_far_date(history: History) -> Bool {
-  every operation in history.operations {
-    match operation.change {
+  history.signup.date.year <= 2099 and every operation in history.operations {
+    operation.date.year <= 2099 and match operation.change {
       :downgrade(downgrade) => downgrade.not_before.year - operation.date.year <= 10
       :pause(some(until)) => until.year - operation.date.year <= 10
       :upgrade(_) | :add_users(_) | :pause(none) | :resume => true
@@ -125,7 +128,7 @@ fn add_row(edit histories: Map<Text, History>, row: LogRow, line: Int, plans: Ma
     fail Mistake { reason: "{row.action} doesn't use the {column} column" }
   }
 
-  row.check_until()
+  row.check_dates()
   change: Change = match row.action {
     :subscribe => return add_customer(edit histories, History { line, signup: row.signup(plans) })
     :upgrade => :upgrade(row.named_plan(plans))
@@ -161,7 +164,11 @@ fn LogRow.stray_cell(self) -> Str? {
 }
 
 // Exports often write "no end" as a far-off date.
-fn LogRow.check_until(self) {
+fn LogRow.check_dates(self) {
+  if @date.year > max_year {
+    fail Mistake { reason: "the date column can't be after {max_year}-12-31" }
+  }
+
   last_year = @date.year + max_years_ahead
   if @until is some(until) and until.year > last_year {
     last_date = Date { year: last_year, month: 12, day: 31 }

@@ -146,13 +146,25 @@ test "a row is refused just if it's dated before its customer's last" (rows: Lis
   expect complaint(price_list, log) == ""
 }
 
+test "a row is refused just if it's dated after 2099" (drawn: LogDate) {
+  date = each(drawn, day("2099-12-31"), day("2100-01-01"))
+  cells = each("bolt,subscribe,team,1,", "acme,resume,,,", "acme,downgrade,basic,,")
+  log = "date,customer,action,plan,users,until\n0001-01-01,acme,subscribe,team,1,\n{date},{cells}"
+  expect complaint(price_list, log)
+    == if date.year <= 2099 { "" } else { "line 3: the date column can't be after 2099-12-31" }
+}
+
 type Years = Int where 0 <= it <= 12
+type RowYear = Int where 1 <= it <= 2099
 
 test "an until is refused just if it's past the tenth year after its own row's" (
-  date: LogDate,
+  year: RowYear,
+  month: time.Month,
+  day_of_month: time.Day,
   years: Years,
   other: LogDate,
 ) {
+  date = Date { year, month, day: 1 }.with_day(day_of_month)
   (cells, advice) = each(("downgrade,basic,", ""), ("pause,,", "; an empty until means no end"))
   start = "date,customer,action,plan,users,until\n0001-01-01,acme,subscribe,team,1,\n"
   for candidate in [

@@ -53,9 +53,9 @@ test "input that can't be billed gives a message and no report" with scenarios {
     expect run_on("2026-04-01,acme,subscribe,team,{Int.max_value()},")
       == refusal("log: line 2: an amount is too large")
     expect run_on("9999-04-01,acme,subscribe,team,1,")
-      == refusal("log: line 2: ValueError: year 10000 is out of range")
-    expect run_on("9997-04-01,acme,subscribe,team,1,\n9999-12-31,acme,pause,,,")
-      == refusal("log: line 3: ValueError: year 10000 is out of range")
+      == refusal("log: line 2: the date column can't be after 2099-12-31")
+    expect run_on("2097-04-01,acme,subscribe,team,1,\n9999-12-31,acme,pause,,,")
+      == refusal("log: line 3: the date column can't be after 2099-12-31")
   })
 }
 
@@ -228,4 +228,10 @@ test "a pause with no end can be cleared, and a last line needs no line break" w
     expect run_on("2026-04-01,acme,subscribe,business,5,\n2026-04-16,acme,pause,,,")
       == CommandResult { stdout: "1 of 1 customer can be moved over.\n\nmove acme\n" }
   })
+}
+
+test "a resume that stands for no end is refused" with scenarios {
+  rows = signup + "2026-04-11,acme,pause,,,\n9999-12-31,acme,resume,,,\n"
+  message = "log: line 4: the date column can't be after 2099-12-31"
+  with_tool(() => { expect run_on(rows) == refusal(message) })
 }
