@@ -1,6 +1,6 @@
 // A subscription under the new rules. This replaces the older handling of competing changes.
 import time { Date }
-import ./billing { Amount, Change, Downgrade, Invoice, Plan, Signup, Users }
+import ./billing { Amount, Change, Downgrade, Invoice, Plan, Refusal, Signup, Users }
 import ./ledger { AmountTooLarge, Ledger }
 import ./legacy { Legacy }
 import ./periods { Period }
@@ -44,18 +44,6 @@ spec fn Terms.is_paused_on(self, day: Date) -> Bool {
 // What a month of days like this one should cost, in cents.
 spec fn Terms.rate_on(self, day: Date) -> Int {
   if @is_paused_on(day) { 0 } else { @plan.price.units * @users }
-}
-
-pub table Refusal     | message: Str {
-  not_an_upgrade      | "an upgrade needs a plan that costs more than the current one"
-  not_a_downgrade     | "a downgrade needs a plan that costs less than the current one"
-  already_paused      | "the subscription is already paused"
-  pause_ends_too_soon | "a pause has to end after it starts"
-  not_paused          | "the subscription isn't paused"
-}
-
-pub Refusal is Shown {
-  fn text(self) -> Text { @message }
 }
 
 // The account's first `renew` issues the invoice for the day of the signup.

@@ -20,6 +20,18 @@ pub type Change =
   | pause(until: Date?)  // `until` is the first day with service again.
   | resume
 
+pub table Refusal     | message: Str {
+  not_an_upgrade      | "an upgrade needs a plan that costs more than the current one"
+  not_a_downgrade     | "a downgrade needs a plan that costs less than the current one"
+  already_paused      | "the subscription is already paused"
+  pause_ends_too_soon | "a pause has to end after it starts"
+  not_paused          | "the subscription isn't paused"
+}
+
+pub Refusal is Shown {
+  fn text(self) -> Text { @message }
+}
+
 // One customer's part of the log. Each `line` is a line number there.
 pub data History { line: Int, signup: Signup, operations: List<Operation> = [] }
 pub data Operation { line: Int, date: Date, change: Change }

@@ -1,8 +1,8 @@
 // Compares the new rules with a model that has no charges or credits. It lives through one day at a
 // time, and adds up what each day's service is worth.
 import time { Date }
-import ./accounts { Account, Refusal }
-import ./billing { Amount, Change, Downgrade, Plan, Signup }
+import ./accounts { Account }
+import ./billing { Amount, Change, Downgrade, Plan, Refusal, Signup }
 import ./samples { day, later }
 
 // 28, 29, 30 and 31 all divide this, so the model never has to round.

@@ -3,10 +3,18 @@ import copy
 from decimal import Decimal
 
 import subscriptions
-from stet import Change, Invoice, Totals
+from stet import Change, Invoice, Refusal, Totals
 
 # Python's integers have no limit, but Stet's amounts do.
 MAX_CENTS = 2**63 - 1
+
+REFUSALS = {
+    "not an upgrade": Refusal.not_an_upgrade,
+    "not a downgrade": Refusal.not_a_downgrade,
+    "already paused": Refusal.already_paused,
+    "the pause ends too soon": Refusal.pause_ends_too_soon,
+    "not paused": Refusal.not_paused,
+}
 
 
 def next_billing_date(after, billing_day):
@@ -39,6 +47,12 @@ class OldAccount:
         )
 
     def apply(self, date, change):
+        try:
+            self._apply(date, change)
+        except subscriptions.BillingError as error:
+            raise REFUSALS[str(error)]() from error
+
+    def _apply(self, date, change):
         match change:
             case Change.upgrade(plan):
                 self.subscription.upgrade(date, old_plan(plan))

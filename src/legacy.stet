@@ -1,7 +1,7 @@
 // The older module, legacy/subscriptions.py. legacy.py answers this port by calling it.
 import glue
 import time { Date }
-import ./billing { Change, Invoice, Signup }
+import ./billing { Change, Invoice, Refusal, Signup }
 
 // A subscription that Python keeps, under the older rules.
 pub foreign type OldAccount
@@ -13,7 +13,7 @@ pub port Legacy {
 
   // The account's first `renew` issues the invoice for the day of the signup.
   OldAccount.open(signup: Signup) -> OldAccount
-  OldAccount.apply(edit self, date: Date, change: Change) fails glue.LibraryError
+  OldAccount.apply(edit self, date: Date, change: Change) fails Refusal | glue.LibraryError
   OldAccount.renew(edit self) -> Invoice fails glue.LibraryError
   OldAccount.duplicate(self) -> OldAccount
 }

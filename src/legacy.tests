@@ -1,6 +1,6 @@
 // These tests call the real Python, and pin down its faults as well as what it gets right.
 import ./billing { Totals }
-import ./samples { basic, business, day, downgrade_to, signup_on }
+import ./samples { basic, business, day, downgrade_to, signup_on, team }
 
 fn invoiced_on(date: Str) -> OldAccount {
   var account = OldAccount.open(signup_on(date))
@@ -60,9 +60,19 @@ test "a duplicate is independent of its original" {
   expect invoice.number == "acme-2026-0002" and invoice.totals.due == 30
 }
 
+test "a change is refused for the same reasons as under the new rules" {
+  var account = invoiced_on("2026-04-01")
+  date = day("2026-04-02")
+  expect account.apply(date, :upgrade(team)) fails Refusal.not_an_upgrade
+  expect account.apply(date, downgrade_to(team, "2026-05-01")) fails Refusal.not_a_downgrade
+  expect account.apply(date, :resume) fails Refusal.not_paused
+  expect account.apply(date, :pause(date)) fails Refusal.pause_ends_too_soon
+  account.apply(date, :pause(none))
+  expect account.apply(date, :pause(none)) fails Refusal.already_paused
+}
+
 test "Python's errors are failures" {
   var account = invoiced_on("2026-04-01")
-  expect account.apply(day("2026-04-02"), :resume) fails glue.LibraryError { .. }
   expect Legacy.next_billing_date(day("9999-12-01"), 1) fails glue.LibraryError { .. }
 
   account.apply(day("2026-04-02"), :add_users(1 << 60))
@@ -72,5 +82,5 @@ test "Python's errors are failures" {
 test "a pause is already over on the day that it runs until" {
   var account = invoiced_on("2026-04-01")
   account.apply(day("2026-04-02"), :pause(day("2026-04-21")))
-  expect account.apply(day("2026-04-21"), :resume) fails glue.LibraryError { .. }
+  expect account.apply(day("2026-04-21"), :resume) fails Refusal.not_paused
 }

@@ -1,8 +1,8 @@
 // Compares the verdicts with plain runs of both sides, which make no copies and remember nothing.
 // Each forecast is a new run from the signup, with its dates from Stet's own calendar.
 import time { Date }
-import ./accounts { Account, Refusal }
-import ./billing { Change, Downgrade, History, Invoice, Operation, Signup, Totals }
+import ./accounts { Account }
+import ./billing { Change, Downgrade, History, Invoice, Operation, Refusal, Signup, Totals }
 import ./comparison { Difference, first_difference }
 import ./legacy { OldAccount }
 import ./samples { basic, business, day, later, team }
