@@ -36,6 +36,14 @@ pub Refusal is Shown {
 pub data History { line: Int, signup: Signup, operations: List<Operation> = [] }
 pub data Operation { line: Int, date: Date, change: Change }
 
+pub fn Operation.last_date_named(self) -> Date {
+  match @change {
+    :downgrade(downgrade) => max(@date, downgrade.not_before)
+    :pause(until) => max(@date, until else @date)
+    :upgrade(_) | :add_users(_) | :resume => @date
+  }
+}
+
 pub data Invoice { number: Text, date: Date, plan: Text, users: Users, totals: Totals }
 
 pub data Totals {

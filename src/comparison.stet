@@ -122,14 +122,6 @@ fn Outlook.refresh(edit self, pair: Pair) {
   @differences = explained
 }
 
-fn last_date_named(operation: Operation) -> Date {
-  match operation.change {
-    :downgrade(downgrade) => max(operation.date, downgrade.not_before)
-    :pause(until) => max(operation.date, until else operation.date)
-    :upgrade(_) | :add_users(_) | :resume => operation.date
-  }
-}
-
 // Both sides really were run as far as this verdict needs.
 spec fn is_borne_out(history: History, verdict: Difference?) -> Bool {
   any Pair.renew(pair) returned _ {
@@ -175,7 +167,7 @@ fn replay(history: History, edit line: Int) -> Difference? {
 
     outlook.latest = Frozen.of(operation)
     pair.apply(operation)
-    outlook.horizon = max(outlook.horizon, last_date_named(operation))
+    outlook.horizon = max(outlook.horizon, operation.last_date_named())
     outlook.refresh(pair)
   }
 

@@ -3,7 +3,7 @@ import copy
 from decimal import Decimal
 
 import subscriptions
-from stet import Change, Invoice, Refusal, Totals
+from stet import Change, Invoice, Plan, Refusal, Standing, Totals
 
 # Python's integers have no limit, but Stet's amounts do.
 MAX_CENTS = 2**63 - 1
@@ -80,3 +80,16 @@ class OldAccount:
 
     def duplicate(self):
         return OldAccount(copy.deepcopy(self.subscription))
+
+    def standing(self):
+        account = self.subscription
+        return Standing(
+            plan=Plan(account.plan.name, amount(account.plan.price)),
+            is_paused=account.paused,
+            is_downgrading=account.pending_plan is not None,
+        )
+
+    def is_too_large(self):
+        account = self.subscription
+        monthly = 0 if account.paused else account.plan.price * account.users
+        return max(account.users, monthly, account.unbilled, account.credit) > MAX_CENTS

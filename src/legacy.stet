@@ -1,10 +1,13 @@
 // The older module, legacy/subscriptions.py. legacy.py answers this port by calling it.
 import glue
 import time { Date }
-import ./billing { Change, Invoice, Refusal, Signup }
+import ./billing { Change, Invoice, Plan, Refusal, Signup }
 
 // A subscription that Python keeps, under the older rules.
 pub foreign type OldAccount
+
+// What an invoice doesn't say about its subscription.
+pub data Standing { plan: Plan, is_paused: Bool, is_downgrading: Bool }
 
 pub port Legacy {
   // The replacement goes on using these two.
@@ -16,4 +19,8 @@ pub port Legacy {
   OldAccount.apply(edit self, date: Date, change: Change) fails Refusal | glue.LibraryError
   OldAccount.renew(edit self) -> Invoice fails glue.LibraryError
   OldAccount.duplicate(self) -> OldAccount
+  OldAccount.standing(self) -> Standing
+
+  // Python's integers have no limit, so it accepts a change that no invoice could show.
+  OldAccount.is_too_large(self) -> Bool
 }

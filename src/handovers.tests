@@ -1,0 +1,61 @@
+import ./billing { Change }
+import ./legacy { Legacy }
+import ./samples { basic, business, day, downgrade_to, signup_on, team }
+
+// The changes are made on 2026-04-16, from line 3 on. The handover is after 2026-06-01's invoice.
+fn handover_after(changes: [Change]) -> Handover {
+  var baseline = Baseline.open(signup_on("2026-04-01"))
+  for at, change in changes {
+    baseline.apply(Operation { line: at + 3, date: day("2026-04-16"), change })
+  }
+
+  baseline.renew()
+  baseline.renew()
+  baseline.handover()
+}
+
+test "a handover has the latest invoice, and its plan" {
+  handover = handover_after([:upgrade(business), :add_users(2)])
+  expect handover.invoice.number == "acme-2026-0003" and handover.invoice_count == 3
+  expect handover.plan == business and handover.invoice.users == 3
+  expect handover.period.end == day("2026-07-01")
+}
+
+test "a pause is handed over only while it's still on" {
+  expect handover_after([:pause(day("2026-06-02"))]).pause?.line == 3
+  expect handover_after([:pause(day("2026-06-01"))]).pause is none
+  expect handover_after([:pause(none), :resume]).pause is none
+  expect handover_after([:pause(none), :resume, :pause(none)]).pause?.line == 5
+}
+
+test "a pending downgrade is dropped just if an upgrade came after it" {
+  downgrade = downgrade_to(basic, "2026-06-02")
+  dropped = handover_after([downgrade, :upgrade(business), :add_users(1)])
+  expect dropped.downgrade?.line == 3 and dropped.drops_downgrade
+  kept = handover_after([downgrade, :upgrade(business), downgrade_to(team, "2026-09-01")])
+  expect kept.downgrade?.line == 5 and not kept.drops_downgrade
+}
+
+test "a downgrade that has taken effect stands, though an upgrade came after it" {
+  handover = handover_after([downgrade_to(basic, "2026-06-01"), :upgrade(business)])
+  expect handover.plan == basic and handover.downgrade is none
+}
+
+test "an amount that's too large is refused at its own row" {
+  signup = signup_on("2026-04-01")
+  expect Baseline.open(Signup { ..signup, users: 1 << 60 }) fails AmountTooLarge {}
+  (plan, count) = each((team, 1 << 60), (Plan { name: "free", price: 0 }, Int.max_value()))
+  var baseline = Baseline.open(Signup { ..signup, plan })
+  expect baseline.apply(Operation {
+    line: 3,
+    date: day("2026-04-30"),
+    change: :add_users(count),
+  }) fails AmountTooLarge {}
+}
+
+test "an invoice on the wrong day is refused" {
+  var baseline = Baseline.open(signup_on("2026-01-31"))
+  baseline.renew()
+  OldAccount.renew.answer_next(Invoice { ..baseline.invoice, date: day("2026-03-28") })
+  expect baseline.renew() fails WrongBillingDate { .. }
+}
