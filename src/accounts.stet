@@ -1,7 +1,8 @@
 // A subscription under the new rules. This replaces the older handling of competing changes.
 import time { Date }
 import ./billing { Amount, Change, Downgrade, Invoice, Plan, Refusal, Signup, Users }
-import ./ledger { AmountTooLarge, Ledger }
+import ./handovers { Handover }
+import ./ledger { AmountTooLarge, Ledger, Opening }
 import ./legacy { Legacy }
 import ./periods { Period }
 
@@ -61,6 +62,76 @@ pub fn Account.open(signup: Signup) -> Account {
     customer: signup.customer,
     terms: Terms { plan: signup.plan, users: signup.users },
     ledger: Ledger.new(Period.first(signup.date)),
+  }
+}
+
+pub data WrongRenewal { number: Text }
+
+pub WrongRenewal is Shown {
+  fn text(self) -> Text {
+    "the older module's invoice {@number} doesn't match its subscription"
+  }
+}
+
+// Carries on from the older module. The first `renew` issues the invoice after the handover's.
+pub fn Account.take_over(customer: Str, handover: Handover) -> Account {
+  spec totals = handover.invoice.totals
+
+  // No credit is lost or made up, and the period counts as charged just what the invoice says.
+  claim if succeeds {
+    result.ledger.is_settled(totals.credit_left)
+      and result.ledger.opening == Opening { invoiced: totals.renewal, credit: totals.credit_left }
+      and result.ledger.invoices.is_empty()
+  }
+
+  // The billing day and the numbering carry on.
+  claim if succeeds {
+    result.billing_day() == handover.period.billing_day
+      and result.next_billing_date() == handover.period.end
+      and result.invoice_count == handover.invoice_count
+  }
+
+  claim if succeeds {
+    result.terms.plan == handover.plan
+      and result.terms.plan.name == handover.invoice.plan
+      and result.terms.users == handover.invoice.users
+  }
+
+  claim if succeeds {
+    if handover.pause?.change is some(:pause(until)) {
+      result.terms.status == :paused(until)
+    } else {
+      result.terms.status is :active
+    }
+  }
+
+  // A later upgrade cancels a pending downgrade, even if both came before the handover.
+  claim if succeeds {
+    if handover.downgrade?.change is some(:downgrade(downgrade)) and not handover.drops_downgrade {
+      result.terms.pending == downgrade
+    } else {
+      result.terms.pending is none
+    }
+  }
+
+  invoice = handover.invoice
+  var terms = Terms { plan: handover.plan, users: invoice.users }
+  if handover.pause?.change is some(:pause(until)) { terms.status = :paused(until) }
+  if handover.downgrade?.change is some(:downgrade(downgrade)) and not handover.drops_downgrade {
+    terms.pending = downgrade
+  }
+
+  // Later credit is a share of this rate, so it has to be what Python really charged.
+  rate = terms.rate()
+  if (rate else 0) != invoice.totals.renewal or terms.plan.name != invoice.plan {
+    fail WrongRenewal { number: invoice.number }
+  }
+
+  Account {
+    customer,
+    terms,
+    invoice_count: handover.invoice_count,
+    ledger: Ledger.take_over(handover.period, rate, invoice.totals.credit_left),
   }
 }
 

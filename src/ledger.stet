@@ -17,12 +17,16 @@ data Item { from: Date, until: Date, amount: Amount, price: ProofOnly<Price> }
 
 type Entry = charge(Item) | credit(Item)
 
+// What the older module had invoiced for the period of a handover, and the credit that it had left.
+pub data Opening { invoiced: Amount = 0, credit: Amount = 0 }
+
 pub type Ledger {
   pub readonly period: Period,
   pub readonly today: Date,  // Days before this one can no longer change.
   running: Item? = none,     // This charge pays for the rest of the period.
   unbilled: Amount = 0,
   credit: Amount = 0,
+  pub readonly opening: ProofOnly<Opening> = proof_only(Opening {}),
   journal: ProofOnly<List<Entry>> = proof_only([]),
   pub readonly invoices: ProofOnly<List<Totals>> = proof_only([]),
 }
@@ -39,9 +43,10 @@ pub type Ledger {
     if entry is :charge(charge) { is_fair_charge(charge) }
   }
   // Every charge and credit has either reached the invoices once, or is waiting for the next.
-  claim @journal.sum(entry => net_cents(entry))
+  // That includes the credit from a handover, so none of it is lost, and none is made up.
+  claim @journal.sum(entry => net_cents(entry)) - @opening.invoiced.units - @opening.credit.units
     == @invoices.sum(totals => totals.due.units) + @unbilled.units - @credit.units
-  claim @journal.sum(entry => charged_cents(entry))
+  claim @journal.sum(entry => charged_cents(entry)) - @opening.invoiced.units
     == @invoices.sum(totals => totals.renewal.units + totals.part_period.units) + @unbilled.units
   // The rules above rest on these: from today on, only the running charge pays for any day.
   claim @period.start <= @today < @period.end
@@ -135,6 +140,23 @@ fn whole_period(period: Period, rate: Amount) -> Item {
 // Nothing is charged until the first call of `invoice`.
 pub fn Ledger.new(period: Period) -> Ledger { Ledger { period, today: period.start } }
 
+// Carries on from an invoice that charged `rate` for all of `period`, and left `credit`.
+pub fn Ledger.take_over(period: Period, rate: Amount?, credit: Amount) -> Ledger {
+  claim result.period == period and result.today == period.start and result.rate() == rate
+  claim result.opening == Opening { invoiced: rate else 0, credit }
+  claim result.is_settled(credit) and result.invoices.is_empty()
+
+  running = rate.map(monthly => whole_period(period, monthly))
+  Ledger {
+    period,
+    today: period.start,
+    running,
+    credit,
+    opening: proof_only(Opening { invoiced: rate else 0, credit }),
+    journal: proof_only(if running is some(charge) { [:charge(charge)] } else { [] }),
+  }
+}
+
 // The monthly rate that the rest of the period has been charged at, or none if it hasn't been.
 pub spec fn Ledger.rate(self) -> Amount? {
   if @running is some(charge) { charge.price.rate } else { none }
@@ -145,10 +167,12 @@ pub spec fn Ledger.rate_on(self, day: Date) -> Int { rate_billed(@journal, day) 
 
 // No charge or credit of `earlier` has been dropped or rewritten.
 pub spec fn Ledger.continues(self, earlier: Ledger) -> Bool {
-  earlier.journal.is_prefix_of(@journal) and earlier.today <= @today
+  earlier.journal.is_prefix_of(@journal) and earlier.today <= @today and earlier.opening == @opening
 }
 
-pub spec fn Ledger.is_blank(self) -> Bool { @journal.is_empty() and @invoices.is_empty() }
+pub spec fn Ledger.is_blank(self) -> Bool {
+  @journal.is_empty() and @invoices.is_empty() and @opening == Opening {}
+}
 
 // No charge is waiting for an invoice, and `credit` is what's left to use.
 pub spec fn Ledger.is_settled(self, credit: Amount) -> Bool { @unbilled == 0 and @credit == credit }
