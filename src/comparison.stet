@@ -2,7 +2,7 @@
 import time { Date }
 import ./billing { History, Invoice, Money, Operation }
 import ./pairs { Pair }
-import ./runs { Run }
+import ./runs { Run, Start }
 
 // A forecast covers everything that has been scheduled, and then a full turn of the calendar.
 const renewals_ahead = 12
@@ -11,7 +11,8 @@ pub data Difference {
   older: Invoice,
   newer: Invoice,
 
-  // This invoice has differed in every forecast since that operation, or since the signup if none.
+  // This invoice has differed in every forecast since that operation. If it's none, that goes back
+  // to the first forecast, at the signup or the handover.
   since: Operation?,
 
   // These are the later operations that changed the gap on this invoice, in the log's order.
@@ -47,7 +48,7 @@ pub data Stopped { line: Int, reason: Text }
 fn forecast(pair: Pair, horizon: Date) -> List<(Invoice, Invoice)> {
   claim if succeeds {
     any Pair.renew(end) returned _ {
-      end.run.follows(pair.run.signup, pair.run.operations)
+      end.run.follows(pair.run.start, pair.run.operations)
         and end.run.differing() == pair.run.differing() + result
         and end.run.renewals_after(horizon) >= renewals_ahead
     }
@@ -58,7 +59,7 @@ fn forecast(pair: Pair, horizon: Date) -> List<(Invoice, Invoice)> {
   var copies = pair.duplicate()
   var differing = List<(Invoice, Invoice)>(), renewals_left = renewals_ahead
   while renewals_left > 0 {
-    invariant copies.run.follows(pair.run.signup, pair.run.operations)
+    invariant copies.run.follows(pair.run.start, pair.run.operations)
     invariant copies.run.differing() == pair.run.differing() + differing
     invariant copies.run.renewals_after(horizon) >= renewals_ahead - renewals_left
     invariant renewals_left == renewals_ahead
@@ -95,7 +96,7 @@ fn Outlook.explain(edit self, older: Invoice, newer: Invoice) -> Difference {
 // The first of the differences comes from carrying `run` on, to well past the horizon.
 spec fn Outlook.is_current(self, run: Run) -> Bool {
   any Pair.renew(end) returned _ {
-    end.run.follows(run.signup, run.operations)
+    end.run.follows(run.start, run.operations)
       and end.run.renewals_after(@horizon) >= renewals_ahead
       and end.run.differing().first()
         == @differences.values().first().map(found => (found.older, found.newer))
@@ -122,42 +123,66 @@ fn Outlook.refresh(edit self, pair: Pair) {
   @differences = explained
 }
 
-// Both sides really were run as far as this verdict needs.
-spec fn is_borne_out(history: History, verdict: Difference?) -> Bool {
+// This run went as far as the verdict needs, and shows what it says.
+pub spec fn bears_out(run: Run, history: History, horizon: Date, verdict: Difference?) -> Bool {
+  match verdict {
+    none => run.clears(history, horizon)
+    some(found) => run.first_differs(history, found.older, found.newer)
+  }
+}
+
+// Both sides really were run from `start`, as far as this verdict needs.
+spec fn is_borne_out(start: Start, history: History, horizon: Date, verdict: Difference?) -> Bool {
   any Pair.renew(pair) returned _ {
-    match verdict {
-      none => pair.run.clears(history)
-      some(found) => pair.run.first_differs(history, found.older, found.newer)
-    }
+    pair.run.start == start and bears_out(pair.run, history, horizon, verdict)
   }
 }
 
 // Returns the customer's first differing invoice, past or future, or none if they can be moved.
 pub fn first_difference(history: History) -> Difference? {
   // Nobody is cleared to move if one of their invoices would change, or held back if none would.
-  claim if succeeds { is_borne_out(history, result) }
+  claim if succeeds {
+    is_borne_out(Start { signup: history.signup }, history, history.signup.date, result)
+  }
 
   var line = history.line
-  replay(history, edit line) catch e { fail Stopped { line, reason: "{e}" } }
+  replay(history, Pair.open(history.signup), 0, history.signup.date, edit line) catch e {
+    fail Stopped { line, reason: "{e}" }
+  }
 }
 
+// Gives both sides the operations from the index `first` on, and returns the first difference.
 // Keeps `line` at the row that it's working on, in case it fails.
-fn replay(history: History, edit line: Int) -> Difference? {
-  claim if succeeds { is_borne_out(history, result) }
+pub fn replay(
+  history: History,
+  take pair: Pair,
+  first: Size,
+  horizon: Date,
+  edit line: Int,
+) -> Difference? {
+  proved require first <= history.operations.size
+    and pair.run.start.signup == history.signup
+    and pair.run.operations == history.operations[..first]
+    and pair.run.renewals.is_empty()
+  proved require history.signup.date <= horizon
+    and runs.is_all_over_by(pair.run.operations, horizon)
+  spec start = old pair.run.start
+  claim if succeeds { is_borne_out(start, history, horizon, result) }
 
-  var pair = Pair.open(history.signup), outlook = Outlook { horizon: history.signup.date }
+  var outlook = Outlook { horizon }
   outlook.refresh(pair)
-  for at, operation in history.operations {
+  for at in first..history.operations.size {
     // Both sides have had every operation so far, and the invoices that were issued all agree.
-    invariant pair.run.follows(history.signup, history.operations[..at])
+    invariant pair.run.follows(start, history.operations[..at])
     invariant pair.run.differing().is_empty()
-    invariant history.signup.date <= outlook.horizon
+    invariant horizon <= outlook.horizon
     invariant runs.is_all_over_by(history.operations[..at], outlook.horizon)
     invariant outlook.is_current(pair.run)
 
+    operation = history.operations[at]
     line = operation.line
     while pair.next_billing_date() <= operation.date {
-      invariant pair.run.follows(history.signup, history.operations[..at])
+      invariant pair.run.follows(start, history.operations[..at])
       invariant pair.run.differing().is_empty()
 
       // Nothing can take back an issued invoice. The two sides may now be on different plans, so

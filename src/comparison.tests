@@ -1,23 +1,13 @@
 import ./billing { Amount, Change, Plan, Signup, Totals }
 import ./legacy { Legacy }
-import ./samples { basic, business, day, downgrade_to, signup_on, team }
-
-// The signup is on line 2, as it would be below a header.
-fn history(signup_date: Str, changes: [(Str, Change)]) -> History {
-  var operations = List<Operation>()
-  for at, (date, change) in changes {
-    operations.push(Operation { line: at + 3, date: day(date), change })
-  }
-
-  History { line: 2, signup: signup_on(signup_date), operations }
-}
+import ./samples { basic, business, day, downgrade_to, history_of, team }
 
 fn difference(signup_date: Str, changes: [(Str, Change)]) -> Difference {
-  first_difference(history(signup_date, changes)) else panic("an invoice should differ")
+  first_difference(history_of(signup_date, changes)) else panic("an invoice should differ")
 }
 
 test "a customer who never changes anything can move" {
-  expect first_difference(history("2028-01-31", [])) is none
+  expect first_difference(history_of("2028-01-31", [])) is none
 }
 
 // A name or a price that reached one side altered would hold these customers back for no reason.
@@ -31,12 +21,12 @@ test "one change in a 30-day period costs the same, at any price and under any n
   signup = Signup { customer, date: day("2026-04-01"), plan, users: Int(users) + 1 }
   dearer = Plan { name: "{plan_name} plus", price: plan.price + 0.01 }
   change = each(Change.upgrade(dearer), Change.add_users(signup.users), Change.pause(none))
-  expect first_difference(History { ..history("2026-04-01", [("2026-04-08", change)]), signup })
+  expect first_difference(History { ..history_of("2026-04-01", [("2026-04-08", change)]), signup })
     is none
 }
 
 test "new users cost the same in a 30-day period, but not in a 31-day one" {
-  expect first_difference(history("2026-04-01", [("2026-04-16", :add_users(2))])) is none
+  expect first_difference(history_of("2026-04-01", [("2026-04-16", :add_users(2))])) is none
   expect difference("2026-04-01", [("2026-05-16", :add_users(2))]).newer.number == "acme-2026-0003"
 }
 
@@ -62,7 +52,7 @@ test "credit that differs holds a customer back, though nothing is due" {
 }
 
 test "a difference that's undone before its invoice doesn't count" {
-  undone = history("2026-04-01", [
+  undone = history_of("2026-04-01", [
     ("2026-04-02", downgrade_to(basic, "2026-09-01")),
     ("2026-04-16", :upgrade(business)),
     ("2026-08-31", downgrade_to(team, "2026-08-31")),
@@ -90,13 +80,13 @@ test "an issued invoice decides, even if a later operation suits only one side" 
 }
 
 test "a refused operation or a wrong calendar gives no verdict" {
-  expect first_difference(history("2026-04-01", [("2026-04-02", :resume)])) fails Stopped {
+  expect first_difference(history_of("2026-04-01", [("2026-04-02", :resume)])) fails Stopped {
     line: 3,
     reason: "the subscription isn't paused",
   }
 
   Legacy.next_billing_date.answer_next(day("2026-05-02"))
-  expect first_difference(history("2026-04-01", [])) fails Stopped {
+  expect first_difference(history_of("2026-04-01", [])) fails Stopped {
     line: 2,
     reason: "the older calendar is wrong: it bills on 2026-05-02 after 2026-04-01",
   }

@@ -145,3 +145,5 @@ pub fn Baseline.handover(self) -> Handover {
     drops_downgrade: standing.is_downgrading and @is_upgraded_since,
   }
 }
+
+pub fn Baseline.duplicate_account(self) -> OldAccount { @account.duplicate() }

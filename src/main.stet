@@ -7,7 +7,8 @@ import system
 import ./billing { History }
 import ./comparison
 import ./input
-import ./report { Verdict }
+import ./judging { Verdict }
+import ./report
 
 // Reports which customers can move to the new billing rules with no change to any invoice.
 data Options {

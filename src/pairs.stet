@@ -3,26 +3,49 @@
 import time { Date }
 import ./accounts { Account }
 import ./billing { Invoice, Operation, Signup }
+import ./handovers { Baseline, Handover }
 import ./legacy { OldAccount }
-import ./runs { Run }
+import ./runs { Run, Start }
 
 pub type Pair { older: OldAccount, newer: Account, pub readonly run: ProofOnly<Run> }
   // Nothing happens to either side that the run leaves out.
   claim every method {
-    OldAccount.open never called and OldAccount.duplicate never called and Account.open never called
+    OldAccount.open never called
+      and OldAccount.duplicate never called
+      and Account.open never called
+      and Account.take_over never called
   }
   claim every method except [apply] { OldAccount.apply never called and Account.apply never called }
   claim every method except [renew] { OldAccount.renew never called and Account.renew never called }
 
 pub fn Pair.open(signup: Signup) -> Pair {
   claim if succeeds {
-    OldAccount.open(signup) called and Account.open(signup) called and result.run == Run { signup }
+    OldAccount.open(signup) called
+      and Account.open(signup) called
+      and result.run == Run { start: Start { signup } }
   }
 
   Pair {
     older: OldAccount.open(signup),
     newer: Account.open(signup),
-    run: proof_only(Run { signup }),
+    run: proof_only(Run { start: Start { signup } }),
+  }
+}
+
+// The older side is a copy, so the baseline can go on to a later handover.
+pub fn Pair.take_over(baseline: Baseline, handover: Handover) -> Pair {
+  spec start = Start { signup: baseline.signup, handover, earlier: baseline.operations }
+  claim if succeeds {
+    OldAccount.duplicate called
+      and last Account.take_over(baseline.signup.customer, handover) returned account
+      and identical(account, result.newer)
+      and result.run == Run { start, operations: start.earlier }
+  }
+
+  Pair {
+    older: baseline.duplicate_account(),
+    newer: Account.take_over(baseline.signup.customer, handover),
+    run: proof_only(Run { start, operations: start.earlier }),
   }
 }
 

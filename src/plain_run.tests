@@ -4,7 +4,10 @@ import time { Date }
 import ./accounts { Account }
 import ./billing { Change, Downgrade, History, Invoice, Operation, Refusal, Signup, Totals }
 import ./comparison { Difference, first_difference }
+import ./handovers { Handover }
+import ./judging { Verdict, judge }
 import ./legacy { OldAccount }
+import ./periods { Period }
 import ./samples { basic, business, day, later, team }
 
 type PlainRun {
@@ -12,11 +15,52 @@ type PlainRun {
   older: OldAccount,
   newer: Account,
   months: Int = 0,
+  handover: Handover? = none,
+  earlier_count: Int = 0,  // Only the older module got this many operations.
   differing: List<(Invoice, Invoice)> = [],
 }
 
-fn PlainRun.new(signup: Signup) -> PlainRun {
-  PlainRun { signup, older: OldAccount.open(signup), newer: Account.open(signup) }
+fn PlainRun.new(log: History, cutover: Date?) -> PlainRun {
+  signup = log.signup
+  var run = PlainRun { signup, older: OldAccount.open(signup), newer: Account.open(signup) }
+  while cutover is some(date) and run.billing_date() < date {
+    earlier = log.operations.filter(operation => operation.date < run.billing_date())
+    for row in earlier[run.earlier_count..] { run.older.apply(row.date, row.change) }
+    run.earlier_count = earlier.size
+    run.months += 1
+    period = if run.handover is some(last) { last.period.next() } else { Period.first(signup.date) }
+    run.handover = plain_handover(earlier, run.older.renew(), run.months, period)
+  }
+
+  if run.handover is some(handover) { run.newer = Account.take_over(signup.customer, handover) }
+  run
+}
+
+// This goes by the log and the invoice, and doesn't ask Python what it has.
+fn plain_handover(
+  rows: [Operation],
+  invoice: Invoice,
+  invoice_count: Int,
+  period: Period,
+) -> Handover {
+  plan = [basic, team, business].first_where(listed => listed.name == invoice.plan)
+    else panic("a listed plan")
+  var pause: Operation? = none, downgrade: Operation? = none, drops_downgrade = false
+  for row in rows {
+    match row.change {
+      :pause(some(until)) if until <= invoice.date => pause = none
+      :pause(_) => pause = row
+      :resume => pause = none
+      :downgrade(wanted) => downgrade = if wanted.not_before > invoice.date { row } else { none }
+      :upgrade(_) | :add_users(_) => {}
+    }
+  }
+
+  if downgrade is some(pending) {
+    drops_downgrade = rows.any(row => row.change is :upgrade(_) and row.line > pending.line)
+  }
+
+  Handover { invoice, invoice_count, period, plan, pause, downgrade, drops_downgrade }
 }
 
 fn PlainRun.billing_date(self) -> Date {
@@ -35,16 +79,23 @@ fn PlainRun.wait_until(edit self, date: Date) {
 }
 
 // The invoices that differ if the log ends after `count` operations, up to `renewals` past every
-// date that those name.
-fn differing_invoices(log: History, count: Int, renewals: Int) -> List<(Invoice, Invoice)> {
-  var run = PlainRun(log.signup), scheduled: List<Date> = [log.signup.date]
-  for operation in log.operations[..count] {
+// date that those name, and the cutover.
+fn differing_invoices(
+  log: History,
+  cutover: Date?,
+  count: Int,
+  renewals: Int,
+) -> List<(Invoice, Invoice)> {
+  var run = PlainRun(log, cutover), scheduled: List<Date> = [log.signup.date]
+  if cutover is some(date) { scheduled.push(date) }
+  for at, operation in log.operations[..count] {
+    if operation.change is :downgrade(downgrade) { scheduled.push(downgrade.not_before) }
+    if operation.change is :pause(some(until)) { scheduled.push(until) }
+    if at < run.earlier_count { continue }
     run.wait_until(operation.date)
     if not run.differing.is_empty() { return run.differing }
     run.older.apply(operation.date, operation.change)
     run.newer.apply(operation.date, operation.change)
-    if operation.change is :downgrade(downgrade) { scheduled.push(downgrade.not_before) }
-    if operation.change is :pause(some(until)) { scheduled.push(until) }
   }
 
   for date in scheduled { run.wait_until(date) }
@@ -66,13 +117,13 @@ fn written_gap(older: Invoice, newer: Invoice) -> Text {
 }
 
 // This looks five years ahead, and then walks back through the log for the causes.
-fn plain_difference(log: History) -> Difference? {
-  (older, newer) = try differing_invoices(log, log.operations.size, 60).first()
+fn plain_difference(log: History, cutover: Date? = none) -> Difference? {
+  (older, newer) = try differing_invoices(log, cutover, log.operations.size, 60).first()
   count_before = log.operations.count(operation => operation.date < newer.date)
   var gap_after = written_gap(older, newer), changed_by = List<Frozen<Operation>>()
-  for count in reverse 0..count_before {
+  for count in reverse PlainRun(log, cutover).earlier_count..count_before {
     operation = log.operations[count]
-    forecast = differing_invoices(log, count, 12)
+    forecast = differing_invoices(log, cutover, count, 12)
     foreseen = forecast.first_where(invoices => invoices.1.date == newer.date)
       else return Difference { older, newer, since: operation, changed_by }
     gap_before = written_gap(foreseen.0, foreseen.1)
@@ -119,19 +170,20 @@ type Month = Int where 0 <= it <= 14
 type LateDay = Int where 28 <= it <= 31
 type BillingDay = any_day(time.Day) | late(LateDay)
 
+fn BillingDay.in_month(self, month: Month) -> Date {
+  first = day("2027-01-01").plus_months(month) else panic("a nearby date")
+  first.with_day(match self {
+    :any_day(number) => number
+    :late(number) => number
+  })
+}
+
 test "the verdict and its cause are what plain runs show" (
   month: Month,
   billing_day: BillingDay,
   steps: List<(Wait, Step)>,
 ) {
-  first = day("2027-01-01").plus_months(month) else panic("a nearby date")
-  log = log_of(
-    first.with_day(match billing_day {
-      :any_day(number) => number
-      :late(number) => number
-    }),
-    steps,
-  )
+  log = log_of(billing_day.in_month(month), steps)
   expect first_difference(log) == plain_difference(log)
 }
 
@@ -175,5 +227,56 @@ test "any three changes, on a billing day that February can lack" {
       log = log_of(day(signup_date), [(15, first), (0, second), (last_wait, third)])
       if log.operations.size == 3 { expect first_difference(log) == plain_difference(log) }
     }
+  }
+}
+
+// With a cutover, the rows have to suit the older module, and needn't suit the new rules.
+fn older_log_of(signup_date: Date, steps: [(Wait, Step)]) -> History {
+  signup = Signup { customer: "acme", date: signup_date, plan: team, users: 1 }
+  var log = History { line: 2, signup }, date = signup_date
+  var run = PlainRun(log, none)
+  for at, (wait, step) in steps {
+    date = later(date, wait)
+    while run.billing_date() <= date {
+      _ = run.older.renew()
+      run.months += 1
+    }
+
+    change = step.change(date)
+    run.older.apply(date, change) catch Refusal(_) { continue }
+    log.operations.push(Operation { line: at + 3, date, change })
+  }
+
+  log
+}
+
+fn plain_verdict(log: History, cutover: Date) -> Verdict {
+  Verdict {
+    customer: "acme",
+    handover: PlainRun(log, cutover).handover,
+    difference: plain_difference(log, cutover),
+  }
+}
+
+type Offset = Int where -31 <= it <= 62
+
+test "the handover and the verdict at a cutover are what plain runs show" (
+  month: Month,
+  billing_day: BillingDay,
+  steps: List<(Wait, Step)>,
+  row: u8,
+  offset: Offset,
+) {
+  log = older_log_of(billing_day.in_month(month), steps)
+  nearby = log.operations.get(Int(row) % (log.operations.size + 1))?.date else log.signup.date
+  cutover = later(nearby, offset)
+  expect judge(log, cutover) == plain_verdict(log, cutover)
+}
+
+test "any two changes before a handover, and any one on the day of its invoice" {
+  (first, second) = (each(choices), each(choices))
+  for third in choices {
+    log = older_log_of(day("2027-08-31"), [(15, first), (0, second), (15, third)])
+    expect judge(log, day("2027-10-01")) == plain_verdict(log, day("2027-10-01"))
   }
 }

@@ -3,10 +3,7 @@ import time
 import unicode
 import ./billing { Change, Invoice, Operation }
 import ./comparison { Difference }
-
-pub data Verdict { customer: Text, difference: Difference? }
-
-pub fn Verdict.can_move(self) -> Bool { @difference is none }
+import ./judging { Verdict }
 
 // These are the lines that a script would pick out of the report.
 spec fn lines_under(heading: [u8], report: [u8]) -> [[u8]] {

@@ -1,20 +1,48 @@
 // What a verdict has to rest on. Only claims use this, and it shares no code with the comparison.
 import time { Date }
 import ./billing { History, Invoice, Operation, Signup }
+import ./handovers { Handover }
+
+// Where the new rules came in, and the operations that only the older module got before that.
+pub spec data Start { signup: Signup, handover: Handover? = none, earlier: List<Operation> = [] }
+
+// The handover is just after the last invoice that's dated before the cutover, if there is one.
+pub spec fn Start.suits(self, history: History, cutover: Date?) -> Bool {
+  if cutover is some(date) and history.signup.date < date {
+    @signup == history.signup
+      and @handover is some(handover)
+      and handover.period.billing_day == history.signup.date.day
+      and handover.period.start == handover.invoice.date
+      and handover.invoice.date < date <= handover.period.end
+      and is_all_before(@earlier, history, handover.invoice.date)
+  } else {
+    self == Start { signup: history.signup }
+  }
+}
+
+// These are the history's operations, up to its first one that's dated on or after `date`.
+pub spec fn is_all_before(operations: [Operation], history: History, date: Date) -> Bool {
+  operations.is_prefix_of(history.operations)
+    and (every operation in operations { operation.date < date })
+    and not (history.operations.get(operations.size) is some(next) and next.date < date)
+}
 
 // What both sides were told, and each renewal's two invoices, the older first.
 pub spec data Run {
-  signup: Signup,
-  operations: List<Operation> = [],
+  start: Start,
+  operations: List<Operation> = [],  // These begin with the start's earlier ones.
   renewals: List<(Invoice, Invoice)> = [],
 }
 
-// Both sides got the whole history, and renewed 12 times after its last date. No invoice differed.
-pub spec fn Run.clears(self, history: History) -> Bool {
-  @follows(history.signup, history.operations)
+// Both sides got the whole history, and renewed 12 times after both its last date and `horizon`.
+// No invoice differed.
+pub spec fn Run.clears(self, history: History, horizon: Date) -> Bool {
+  @start.signup == history.signup
+    and @operations == history.operations
     and (every (older, newer) in @renewals { older == newer })
     and any date: Date {
       history.signup.date <= date
+        and horizon <= date
         and is_all_over_by(history.operations, date)
         and @renewals_after(date) >= 12
     }
@@ -23,14 +51,14 @@ pub spec fn Run.clears(self, history: History) -> Bool {
 // These invoices are the first to differ, and both sides got every operation before their date.
 pub spec fn Run.first_differs(self, history: History, older: Invoice, newer: Invoice) -> Bool {
   @differing().first() == (older, newer)
-    and @signup == history.signup
+    and @start.signup == history.signup
     and @operations.is_prefix_of(history.operations)
     and not (history.operations.get(@operations.size) is some(skipped)
       and skipped.date < newer.date)
 }
 
-pub spec fn Run.follows(self, signup: Signup, operations: [Operation]) -> Bool {
-  @signup == signup and @operations == operations
+pub spec fn Run.follows(self, start: Start, operations: [Operation]) -> Bool {
+  @start == start and @operations == operations
 }
 
 pub spec fn Run.differing(self) -> [(Invoice, Invoice)] {

@@ -1,6 +1,6 @@
 // Values that the tests share.
 import time { Date }
-import ./billing { Change, Downgrade, Plan, Signup }
+import ./billing { Change, Downgrade, History, Operation, Plan, Signup }
 
 pub const basic = Plan { name: "basic", price: 9.00 }
 pub const team = Plan { name: "team", price: 30.00 }
@@ -17,4 +17,14 @@ pub fn signup_on(date: Str) -> Signup {
 
 pub fn downgrade_to(plan: Plan, not_before: Str) -> Change {
   :downgrade(Downgrade { plan, not_before: day(not_before) })
+}
+
+// The signup is on line 2, as it would be below a header.
+pub fn history_of(signup_date: Str, changes: [(Str, Change)]) -> History {
+  var operations = List<Operation>()
+  for at, (date, change) in changes {
+    operations.push(Operation { line: at + 3, date: day(date), change })
+  }
+
+  History { line: 2, signup: signup_on(signup_date), operations }
 }
