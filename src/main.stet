@@ -1,22 +1,27 @@
-// plan-changes PLANS LOG
+// plan-changes PLANS LOG [--cutover YYYY-MM-DD]
 //
 // Exits with 0 if every customer can be moved over, 1 if some can't, and 2 if there's no report.
 import cli
 import io
 import system
+import time { Date }
 import ./billing { History }
-import ./comparison
 import ./input
 import ./judging { Verdict }
 import ./report
 
+type Cutover = Date where 1 <= it.year <= input.max_year, "must be from 0001-01-01 to 2099-12-31"
+
 // Reports which customers can move to the new billing rules with no change to any invoice.
 data Options {
-  plans: cli.File,  // a CSV file with the columns plan,price
-  log: cli.File,    // a CSV file with the columns date,customer,action,plan,users,until
+  plans: cli.File,    // a CSV file with the columns plan,price
+  log: cli.File,      // a CSV file with the columns date,customer,action,plan,users,until
+  cutover: Cutover?,  // compare only the invoices dated on or after this day
 }
 
-Options is cli.Cli { plans as "PLANS", log as "LOG" }
+Options is cli.Cli {
+  plans as "PLANS", log as "LOG", cutover as "--cutover YYYY-MM-DD"
+}
 
 data Failure { message: Text }
 
@@ -29,18 +34,18 @@ fn problem_in(file: cli.File, problem: Str) -> Failure {
 }
 
 // Each of these customers has one verdict, and it's the one for their own history.
-spec fn are_verdicts_on(verdicts: [Verdict], histories: [History]) -> Bool {
+spec fn are_verdicts_on(verdicts: [Verdict], histories: [History], cutover: Date?) -> Bool {
   verdicts.size == histories.size and every at, verdict in verdicts {
     verdict.customer == histories[at].signup.customer
-      and any comparison.first_difference(history) returned found {
-        history == histories[at] and found == verdict.difference
+      and any judging.judge(history, date) returned found {
+        history == histories[at] and date == cutover and found == verdict
       }
   }
 }
 
 fn judge_customers(options: Options) -> List<Verdict> {
   claim if succeeds {
-    any input.read_log returned customers { are_verdicts_on(result, customers) }
+    any input.read_log returned customers { are_verdicts_on(result, customers, options.cutover) }
   }
 
   price_list = read_file(options.plans)
@@ -49,13 +54,13 @@ fn judge_customers(options: Options) -> List<Verdict> {
   histories = input.read_log(log, plans) catch e { fail problem_in(options.log, "{e}") }
   var verdicts = List<Verdict>()
   for at, history in histories {
-    invariant are_verdicts_on(verdicts, histories[..at])
+    invariant are_verdicts_on(verdicts, histories[..at], options.cutover)
 
-    difference = comparison.first_difference(history) catch e {
+    verdict = judging.judge(history, options.cutover) catch e {
       fail problem_in(options.log, "line {e.line}: {e.reason}")
     }
 
-    verdicts.push(Verdict { customer: history.signup.customer, difference })
+    verdicts.push(verdict)
   }
 
   verdicts
@@ -65,7 +70,7 @@ fn main() -> u8 {
   // What's printed is the report of those verdicts, and a script can rely on the exit code.
   claim before io.write_stdout(output) {
     any judge_customers returned judged {
-      any report.text(reported) returned text { reported == judged and output == text.bytes }
+      any report.text(reported, _) returned text { reported == judged and output == text.bytes }
     }
   }
 
@@ -81,16 +86,18 @@ fn main() -> u8 {
   claim if result == 0 { io.write_stdout returned _ or cli.report returned 0 }
 
   // A report on nobody would read as a go-ahead.
-  claim before report.text(reported) { reported.size > 0 }
+  claim before report.text(reported, _) { reported.size > 0 }
 
-  claim before comparison.first_difference(history) { input.names_no_far_date(history) }
+  claim before judging.judge(history, cutover) {
+    input.names_no_far_date(history) and not (cutover is some(date) and date.year > 2099)
+  }
 
   options = cli.read<Options>("plan-changes") catch e { return cli.report(e) }
   verdicts = judge_customers(options) catch e {
     return io.report(2, "plan-changes: {system.unquoted_line(e.message)}")
   }
 
-  io.write_stdout(report.text(verdicts)) catch e {
+  io.write_stdout(report.text(verdicts, options.cutover)) catch e {
     return io.report(2, "plan-changes: the report is incomplete: {e}")
   }
 

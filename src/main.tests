@@ -21,6 +21,13 @@ fn run_on(rows: Str) -> CommandResult {
   run_command("plans log")
 }
 
+fn run_at(cutover: Str, rows: Str) -> CommandResult {
+  write_file("log", header + rows)
+  run_command("plans log --cutover {cutover}")
+}
+
+fn clearing(report_lines: Str) -> CommandResult { CommandResult { stdout: "{report_lines}\n" } }
+
 fn holding(report_lines: Str) -> CommandResult {
   CommandResult { exit_code: 1, stdout: "{report_lines}\n" }
 }
@@ -234,4 +241,38 @@ test "a resume that stands for no end is refused" with scenarios {
   rows = signup + "2026-04-11,acme,pause,,,\n9999-12-31,acme,resume,,,\n"
   message = "log: line 4: the date column can't be after 2099-12-31"
   with_tool(() => { expect run_on(rows) == refusal(message) })
+}
+
+test "a difference before the cutover holds nobody" with scenarios {
+  rows = """
+    2025-01-01,acme,subscribe,team,5,
+    2025-01-11,acme,add_users,,2,
+    2026-01-01,bolt,subscribe,team,1,
+    2026-01-05,bolt,downgrade,basic,,
+    2026-01-20,bolt,upgrade,business,,
+    2026-03-10,bolt,upgrade,team,,
+    2026-04-02,bolt,downgrade,basic,,2026-12-01
+    2026-07-15,cask,subscribe,basic,3,
+    """
+  expected = """
+    3 of 3 customers can be moved over on 2026-07-15.
+
+    move acme
+      Handed over after acme-2026-0019: team, 7 users, credit 0.00.
+    move bolt
+      Handed over after bolt-2026-0007: team, 1 user, credit 0.00.
+      Keeps line 8: scheduled a downgrade to basic on 2026-04-02.
+    move cask
+    """
+  with_tool(() => { expect run_at("2026-07-15", rows) == clearing(expected) })
+}
+
+test "a cutover has to be a real date, and no later than 2099-12-31" with scenarios {
+  expected = """
+    1 of 1 customer can be moved over on 2099-12-31.
+
+    move acme
+      Handed over after acme-2099-0885: team, 1 user, credit 0.00.
+    """
+  with_tool(() => { expect run_at("2099-12-31", signup) == clearing(expected) })
 }

@@ -1,8 +1,9 @@
 // The text that the command prints.
-import time
+import time { Date }
 import unicode
 import ./billing { Change, Invoice, Operation }
 import ./comparison { Difference }
+import ./handovers { Handover }
 import ./judging { Verdict }
 
 // These are the lines that a script would pick out of the report.
@@ -22,7 +23,7 @@ spec fn hold_lines(verdicts: [Verdict]) -> [[u8]] {
     .map(verdict => "hold ".bytes + verdict.customer.bytes)
 }
 
-pub fn text(verdicts: [Verdict]) -> Text {
+pub fn text(verdicts: [Verdict], cutover: Date?) -> Text {
   proved require every verdict in verdicts { not verdict.customer.has('\n') }
 
   // Every customer is listed exactly once, and under `move` only if no invoice of theirs differs.
@@ -31,8 +32,9 @@ pub fn text(verdicts: [Verdict]) -> Text {
 
   movable = verdicts.filter(verdict => verdict.can_move())
   customers = verdicts.size.with_noun("customer", "customers")
+  on_date = if cutover is some(date) { " on {date}" } else { "" }
   var report = ""
-  add_line(edit report, "{movable.size.with_commas()} of {customers} can be moved over.")
+  add_line(edit report, "{movable.size.with_commas()} of {customers} can be moved over{on_date}.")
   if not movable.is_empty() { add_line(edit report, "") }
   for at, verdict in movable {
     invariant is_whole_lines(report)
@@ -41,6 +43,7 @@ pub fn text(verdicts: [Verdict]) -> Text {
     invariant lines_under("hold ", report).is_empty()
 
     add_line(edit report, "move {verdict.customer}")
+    add_indented(edit report, details(verdict))
   }
 
   for at, verdict in verdicts {
@@ -48,16 +51,10 @@ pub fn text(verdicts: [Verdict]) -> Text {
     invariant lines_under("move ", report) == move_lines(verdicts)
     invariant lines_under("hold ", report) == hold_lines(verdicts[..at])
 
-    if verdict.difference is some(difference) {
+    if not verdict.can_move() {
       add_line(edit report, "")
       add_line(edit report, "hold {verdict.customer}")
-      for line in explanation(difference).lines() {
-        invariant is_whole_lines(report)
-        invariant lines_under("move ", report) == move_lines(verdicts)
-        invariant lines_under("hold ", report) == hold_lines(verdicts[..at + 1])
-
-        add_line(edit report, "  {line}")
-      }
+      add_indented(edit report, details(verdict))
     }
   }
 
@@ -79,6 +76,21 @@ fn add_line(edit report: Text, line: Str) {
   report.add("{line}\n")
 }
 
+fn add_indented(edit report: Text, lines: Str) {
+  proved require is_whole_lines(report)
+  claim is_whole_lines(report)
+  claim lines_under("move ", report) == lines_under("move ", old report)
+  claim lines_under("hold ", report) == lines_under("hold ", old report)
+
+  for line in lines.lines() {
+    invariant is_whole_lines(report)
+    invariant lines_under("move ", report) == lines_under("move ", old report)
+    invariant lines_under("hold ", report) == lines_under("hold ", old report)
+
+    add_line(edit report, "  {line}")
+  }
+}
+
 // Adding a line leaves the earlier ones as they were.
 proof fn one_more_line(heading: [u8], report: [u8], line: [u8]) {
   require heading.size > 0, is_whole_lines(report), not line.has('\n')
@@ -94,16 +106,42 @@ proof fn one_more_line(heading: [u8], report: [u8], line: [u8]) {
   }
 }
 
-fn explanation(difference: Difference) -> Text {
+// Returns the lines that go under a customer's `move` or `hold` line.
+fn details(verdict: Verdict) -> Text {
+  var lines = ""
+  if verdict.handover is some(handover) { lines.add(taken_over(handover)) }
+  if verdict.difference is some(difference) {
+    lines.add(explanation(difference, if verdict.handover is none { "signup" } else { "handover" }))
+  }
+
+  lines
+}
+
+fn taken_over(handover: Handover) -> Text {
+  var rows = List<(Str, Operation)>()
+  if handover.pause is some(pause) { rows.push(("Keeps", pause)) }
+  if handover.downgrade is some(downgrade) {
+    rows.push((if handover.drops_downgrade { "Drops" } else { "Keeps" }, downgrade))
+  }
+
+  rows.sort_by(((_, operation)) => operation.line)
+  invoice = handover.invoice
+  terms = "{invoice.plan}, {invoice.users.with_noun("user", "users")}"
+  "Handed over after {invoice.number}: {terms}, credit {invoice.totals.credit_left}.\n"
+    + rows.map(((verb, operation)) => "{verb} {cite(operation)}.\n").join("")
+}
+
+// `start` names the point where the first forecast was made.
+fn explanation(difference: Difference, start: Str) -> Text {
   invoice = difference.older
   "Invoice {invoice.number} of {invoice.date} is the first to differ.\n"
-    + "Foreseen {origin(difference)}.\n"
+    + "Foreseen {origin(difference, start)}.\n"
     + difference.changed_by.map(operation => "Changed after {cite(operation)}.\n").join("")
     + side_by_side(difference.older, difference.newer)
 }
 
-fn origin(difference: Difference) -> Text {
-  operation = difference.since else return "at the signup"
+fn origin(difference: Difference, start: Str) -> Text {
+  operation = difference.since else return "at the {start}"
   notice = time.days_between(operation.date, difference.older.date).with_noun("day", "days")
   "{notice} ahead, after {cite(operation)}"
 }

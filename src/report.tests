@@ -25,7 +25,7 @@ test "each customer is listed once, under their own verdict" (customers: List<(T
     verdicts.push(Verdict { customer, difference })
   }
 
-  report = text(verdicts)
+  report = text(verdicts, none)
   headings = report.lines().filter(line => not line.is_empty() and not line.starts_with(" "))
   expect headings[0].starts_with("{moved.size} of {customers.size} customer")
   expect headings[1..].join("\n") == (moved + held).join("\n")
@@ -33,7 +33,7 @@ test "each customer is listed once, under their own verdict" (customers: List<(T
 
 test "both counts in the first line group their thousands" {
   verdicts = List.filled_by(1200, at => Verdict { customer: "c{at}", difference: none })
-  report = text(verdicts)
+  report = text(verdicts, none)
   expect report.lines()[0] == "1,200 of 1,200 customers can be moved over."
 }
 
@@ -62,10 +62,12 @@ test "each figure that differs is shown on its own side" {
 }
 
 fn origin_in(change: Change) -> Text {
-  origin(extra_user(Operation { line: 7, date: day("2026-04-30"), change }))
+  origin(extra_user(Operation { line: 7, date: day("2026-04-30"), change }), "signup")
 }
 
-expect origin(extra_user(none)) == "at the signup"
+expect details(Verdict { customer: "a", difference: extra_user(none) }).lines()[1]
+  == "Foreseen at the signup."
+
 expect origin_in(:resume) == "1 day ahead, after line 7: resumed on 2026-04-30"
 
 expect origin_in(downgrade_to(basic, "2026-05-01"))
