@@ -6,7 +6,12 @@ import ./handovers { Baseline, Handover }
 import ./pairs { Pair }
 import ./runs
 
-pub data Verdict { customer: Text, handover: Handover? = none, difference: Difference? }
+pub data Verdict {
+  customer: Text,
+  handover: Handover? = none,
+  difference: Difference?,
+  can_move_from: Date? = none,  // Only a hold at a cutover has one.
+}
 
 pub fn Verdict.can_move(self) -> Bool { @difference is none }
 
@@ -19,10 +24,26 @@ spec fn Verdict.is_borne_out(self, history: History, cutover: Date?) -> Bool {
   }
 }
 
+// A run from the handover for that date really did clear the customer.
+spec fn Verdict.has_true_date(self, history: History) -> Bool {
+  if @can_move_from is some(date) {
+    any Pair.renew(pair) returned _ {
+      pair.run.start.suits(history, date) and pair.run.clears(history, date)
+    }
+  } else {
+    true
+  }
+}
+
 pub fn judge(history: History, cutover: Date?) -> Verdict {
   // A customer is cleared exactly when none of the invoices that count would change.
   claim if succeeds {
     result.customer == history.signup.customer and result.is_borne_out(history, cutover)
+  }
+
+  claim if succeeds { result.has_true_date(history) }
+  claim if succeeds {
+    (result.can_move_from is none) == (cutover is none or result.can_move())
   }
 
   customer = history.signup.customer
@@ -37,8 +58,36 @@ fn judge_at(history: History, cutover: Date, edit line: Int) -> Verdict {
     result.customer == history.signup.customer and result.is_borne_out(history, cutover)
   }
 
+  claim if succeeds { result.has_true_date(history) }
+  claim if succeeds { (result.can_move_from is none) == result.can_move() }
+
   var baseline = Baseline.open(history.signup)
-  try_cutover(history, edit baseline, cutover, edit line)
+  verdict = try_cutover(history, edit baseline, cutover, edit line)
+  held = verdict.difference else return verdict
+  can_move_from = earliest_move(history, edit baseline, held.newer.date, edit line)
+  Verdict { ..verdict, can_move_from }
+}
+
+// While invoices agree, the new rules have just what a handover at the latest one would give them.
+// So no cutover up to a differing invoice can clear a customer, and the next to try is the day
+// after it. Each try starts where the one before stopped, which keeps the time linear.
+fn earliest_move(history: History, edit baseline: Baseline, held_on: Date, edit line: Int) -> Date {
+  proved require is_at_invoice(baseline, history)
+  claim if succeeds {
+    any Pair.renew(pair) returned _ {
+      pair.run.start.suits(history, result) and pair.run.clears(history, result)
+    }
+  }
+
+  var differs_on = held_on
+  loop {
+    invariant is_at_invoice(baseline, history)
+
+    cutover = differs_on.plus_days(1) else panic("an invoice has a month after it")
+    difference =
+      try_cutover(history, edit baseline, cutover, edit line).difference else return cutover
+    differs_on = difference.newer.date
+  }
 }
 
 // The older module has had just the rows that are dated before its latest invoice.

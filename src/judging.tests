@@ -1,5 +1,5 @@
 import ./billing { Change }
-import ./samples { basic, business, day, downgrade_to, history_of }
+import ./samples { basic, business, day, downgrade_to, history_of, team }
 
 fn verdict_on(cutover: Str, signup_date: Str, changes: [(Str, Change)]) -> Verdict {
   judge(history_of(signup_date, changes), day(cutover))
@@ -33,4 +33,26 @@ test "a change that the older module refuses before the handover gives no verdic
     line: 3,
     reason: "the subscription isn't paused",
   }
+}
+
+// From 2026-05-01, the older module has this customer on basic, and the new rules on business.
+fn on_different_plans(then: Change) -> Verdict {
+  verdict_on("2026-04-20", "2026-04-01", [
+    ("2026-04-02", downgrade_to(basic, "2026-04-02")),
+    ("2026-04-16", :upgrade(business)),
+    ("2026-06-16", then),
+  ])
+}
+
+test "a held customer's later rows have to suit the older module alone" {
+  expect on_different_plans(:upgrade(team)).can_move_from == day("2026-05-02")
+  expect on_different_plans(downgrade_to(team, "2026-06-16")) fails Stopped {
+    line: 5,
+    reason: "a downgrade needs a plan that costs less than the current one",
+  }
+}
+
+test "the date that a customer can move from may be after 2099" {
+  verdict = verdict_on("2099-12-31", "2099-04-01", [("2099-04-16", :pause(day("2109-12-16")))])
+  expect verdict.can_move_from == day("2110-01-02")
 }

@@ -250,11 +250,25 @@ fn older_log_of(signup_date: Date, steps: [(Wait, Step)]) -> History {
   log
 }
 
+// This tries each handover in turn from the signup on, and skips none.
+fn plain_earliest_move(log: History) -> Date {
+  var cutover = log.signup.date, months = 0
+  while not differing_invoices(log, cutover, log.operations.size, 2).is_empty() {
+    cutover = later(log.signup.date.plus_months(months) else panic("a nearby date"), 1)
+    months += 1
+  }
+
+  expect differing_invoices(log, cutover, log.operations.size, 60).is_empty()
+  cutover
+}
+
 fn plain_verdict(log: History, cutover: Date) -> Verdict {
+  difference = plain_difference(log, cutover)
   Verdict {
     customer: "acme",
     handover: PlainRun(log, cutover).handover,
-    difference: plain_difference(log, cutover),
+    difference,
+    can_move_from: difference.map(_ => plain_earliest_move(log)),
   }
 }
 

@@ -114,6 +114,7 @@ fn details(verdict: Verdict) -> Text {
     lines.add(explanation(difference, if verdict.handover is none { "signup" } else { "handover" }))
   }
 
+  if verdict.can_move_from is some(date) { lines.add("Can move from {date}.\n") }
   lines
 }
 
