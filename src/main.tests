@@ -274,7 +274,18 @@ test "a cutover has to be a real date, and no later than 2099-12-31" with scenar
     move acme
       Handed over after acme-2099-0885: team, 1 user, credit 0.00.
     """
-  with_tool(() => { expect run_at("2099-12-31", signup) == clearing(expected) })
+  with_tool(() => {
+    expect run_at("2099-12-31", signup) == clearing(expected)
+    for date in ["2100-01-01", "0000-12-31"] {
+      expect run_at(date, signup)
+        == refusal("--cutover: must be from 0001-01-01 to 2099-12-31 (see --help)")
+    }
+
+    for date in ["2026-02-29", "2026-7-15", "20260715", "soon"] {
+      expect run_at(date, signup)
+        == refusal("--cutover must be a date, such as 2026-01-02 (see --help)")
+    }
+  })
 }
 
 test "a row before the cutover counts if its invoice does" with scenarios {
