@@ -1,5 +1,6 @@
 // Decides where a customer's comparison starts: at their signup, or at the handover for a cutover.
 import time { Date }
+import ./accounts { Account }
 import ./billing { History }
 import ./comparison { Difference, Stopped }
 import ./handovers { Baseline, Handover }
@@ -46,6 +47,11 @@ pub fn judge(history: History, cutover: Date?) -> Verdict {
     (result.can_move_from is none) == (cutover is none or result.can_move())
   }
 
+  // The new rules take over just what the older module handed over.
+  claim before Account.take_over(_, handover) {
+    last Baseline.handover returned given and given == handover
+  }
+
   customer = history.signup.customer
   date = cutover else return Verdict { customer, difference: comparison.first_difference(history) }
   var line = history.line
@@ -54,6 +60,7 @@ pub fn judge(history: History, cutover: Date?) -> Verdict {
 
 // This and the functions below keep `line` at the row that they're working on, in case they fail.
 fn judge_at(history: History, cutover: Date, edit line: Int) -> Verdict {
+  require history.operations.all(operation => operation.date >= history.signup.date)
   claim if succeeds {
     result.customer == history.signup.customer and result.is_borne_out(history, cutover)
   }
@@ -108,7 +115,9 @@ fn try_cutover(
     result.customer == history.signup.customer and result.is_borne_out(history, cutover)
   }
 
-  claim if succeeds { is_at_invoice(baseline, history) }
+  claim if succeeds {
+    is_at_invoice(baseline, history) and result.can_move_from is none
+  }
 
   signup = history.signup
   if cutover <= signup.date {
