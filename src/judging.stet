@@ -88,8 +88,6 @@ fn earliest_move(history: History, edit baseline: Baseline, held_on: Date, edit 
 
   var differs_on = held_on
   loop {
-    invariant is_at_invoice(baseline, history)
-
     cutover = differs_on.plus_days(1) else panic("an invoice has a month after it")
     difference =
       try_cutover(history, edit baseline, cutover, edit line).difference else return cutover

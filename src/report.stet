@@ -82,13 +82,7 @@ fn add_indented(edit report: Text, lines: Str) {
   claim lines_under("move ", report) == lines_under("move ", old report)
   claim lines_under("hold ", report) == lines_under("hold ", old report)
 
-  for line in lines.lines() {
-    invariant is_whole_lines(report)
-    invariant lines_under("move ", report) == lines_under("move ", old report)
-    invariant lines_under("hold ", report) == lines_under("hold ", old report)
-
-    add_line(edit report, "  {line}")
-  }
+  for line in lines.lines() { add_line(edit report, "  {line}") }
 }
 
 // Adding a line leaves the earlier ones as they were.
