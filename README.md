@@ -2,6 +2,8 @@
 
 Tells you which customers can move from an older Python subscription module to new mid-period
 billing with no change to any invoice, and shows the first invoice that would differ for the rest.
+With `--cutover`, it tells you who can move on a given day, what they take with them, and when the
+rest can follow.
 
 It replays a log of operations through both. After each one it renews copies of both past every date
 that the customer has scheduled, and 12 more times. The new rules still call the Python for their
@@ -65,33 +67,80 @@ date order. Leave empty the cells that an action doesn't use. A log with no rows
 | `pause` | optional `until` | Stops service and credits the unused days. Service starts again on `until`. |
 | `resume` | | Ends a pause. |
 
-An `until` can't fall in a year more than ten after the year of its row's `date`. So a row dated in
-2026 may name 2036-12-31, but not 2037-01-01. A later one stops the run, even if its customer is
-already held.
+A row's `date` can't be after 2099-12-31. An `until` can't fall in a year more than ten after the
+year of its row's `date`. So a row dated in 2026 may name 2036-12-31, but not 2037-01-01. A row
+that's past either limit stops the run, even if its customer is already held.
+
+## Moving on a given day
+
+    tmp/main sample/plans.csv sample/log.csv --cutover 2026-07-15
+
+Only the invoices dated on or after the cutover count. It can't be after 2099-12-31.
+
+A customer is handed over just after their last invoice dated before the cutover. Until then the
+older module alone bills them. Every row after that invoice goes to both sides, even if it's dated
+before the cutover, and forecasts also run at least 12 renewals past the cutover. Someone who
+subscribes on or after it has no handover, and is compared from their signup.
+
+The new rules take over that invoice's plan, users and credit left, the billing day, the invoice
+numbering and a pause that's still on. They keep a pending downgrade, unless an upgrade came after
+it. The older module keeps it either way.
+
+    move dune
+      Handed over after dune-2026-0005: business, 10 users, credit 640.66.
+      Keeps line 4: paused on 2026-03-01.
+
+    hold cask
+      Handed over after cask-2026-0004: business, 8 users, credit 0.00.
+      Drops line 8: scheduled a downgrade to basic on 2026-04-02.
+      Invoice cask-2026-0007 of 2026-10-01 is the first to differ.
+      Foreseen at the handover.
+                 old       new
+      plan     basic  business
+      renewal  72.00    496.00
+      due      72.00    496.00
+      Can move from 2026-10-02.
+
+The last line gives the earliest cutover at which the same log lists that customer under `move`.
+Every row counts toward it, so a change that the older module refuses stops the run, even if its
+customer is already held.
+
+A distant cutover is slow, since each customer is billed for every month up to it.
 
 ## What's proved and what's tested
 
-Proved of the new rules, from the signup to the invoices, for any operations that they accept:
+Proved of the new rules, from the signup or the handover to the invoices, for any operations that
+they accept:
 - No day of service is billed twice. A day is charged for again only after it has been credited.
 - Each day ends up billed for the plan and users in force on it, and a paused day at a rate of 0.
 - A renewal charges the plan's price for each user, or nothing during a pause. A part-period charge
   is its days' share of that, rounded down to a cent.
 - Credit for unused time is those days' share of what was charged, rounded down, and never more.
 - After each invoice, the amounts due so far, less the credit that it shows as left, equal all
-  charges less all credits.
+  charges less all credits. After a handover, those are counted from its invoice, whose credit left
+  is one of the credits. So a handover loses no credit and makes none up.
 - A later upgrade cancels a pending downgrade, and a renewal changes the plan only for a downgrade
   that's still pending and has come due.
+- They start from the plan, the users and the billing day of the handover's invoice. If Python says
+  that it has a pause or a downgrade, they take the log's latest one, with its date, but no downgrade
+  that an upgrade came after.
 
 Proved of each verdict that's given, whatever Python answers:
+- There's a handover just if the signup is before the cutover. It comes after the last invoice dated
+  before the cutover, when the older module has had just the rows dated before that invoice. The next
+  two rules count from there, or else from the signup.
 - A customer is cleared only if both sides got all of their operations in order, renewed at least 12
-  times after the last date that those name, and agreed on every part of every invoice.
+  times after the cutover and the last date that their rows name, and agreed on every part of every
+  invoice.
 - A customer is held only for two invoices that differ, and no earlier ones do.
+- With a cutover, every hold has a `Can move from` date, and a run for that cutover met the rule for
+  being cleared. That no earlier cutover would is only tested.
 - Every customer who was read gets their own verdict. The exit code is 0 only if the report was
   printed and nobody is held, or for `--help`.
 - The report lists each of them exactly once, under `move` if they're cleared and under `hold` if
   not, whatever their name. No other line begins with either word.
 - There's never a report on no customers.
-- No forecast is made for an `until` that's past the limit.
+- No forecast is made for a `date`, an `until` or a cutover that's past its limit.
 
 Those proofs stop at the end of the forecast. They take Python's answers as they come, and its copy
 of an account as a true one. They don't show that the rows which were read are those in the files.
@@ -101,15 +150,21 @@ Checked on every call:
   the signup's day in the next month, or that month's last day if it's too short. Any other date
   stops the run.
 - A change reaches an account only after the renewals up to its date, and before any later one.
+- A handover's invoice charged what the plan, users and pause that are taken over come to. Otherwise
+  the run stops.
 
 Only tested:
 - That no invoice first differs after the forecast ends, and which rows the `Foreseen` and `Changed`
   lines name. Both are compared with plain runs of both sides for five more years, on any billing
   day.
+- That no cutover before the `Can move from` date clears the customer, and that what Python has at a
+  handover is what the log says. Plain runs try each handover from the signup on.
+- That time grows only in proportion to a history. 25,000 monthly rows take about 13 seconds, when
+  most of their invoices differ.
 - That looking ahead leaves Python's account alone. The compiler ensures it of the new one.
 - Which changes are refused, and that all the rounding on an invoice comes to less than a cent for
   each change or end of a pause. Both are compared with a day-by-day model.
-- That a valid log gets its verdicts, and doesn't stop the run, and that an `until` past the limit
+- That a valid log gets its verdicts, and doesn't stop the run, and that a date past its limit
   does stop it.
 - That a customer's rows are refused if they're out of date order. The proofs rely on this to know
   that an upgrade came later than a downgrade.
@@ -118,6 +173,7 @@ Only tested:
 ## Where things are
 
 legacy/subscriptions.py is the older module, which src/legacy.stet and src/legacy.py connect to. The
-new rules are in src/accounts.stet, src/ledger.stet and src/periods.stet. src/pairs.stet holds both
-sides of an account, src/comparison.stet runs them forward, and src/runs.stet says what a verdict
-has to rest on. NOTES.md has the open questions and the finer rules.
+new rules are in src/accounts.stet, src/ledger.stet and src/periods.stet. src/handovers.stet runs the
+older module alone, src/pairs.stet holds both sides of an account, and src/comparison.stet runs them
+forward. src/judging.stet chooses where they start, and src/runs.stet says what a verdict has to rest
+on. NOTES.md has the open questions and the finer rules.
