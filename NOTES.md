@@ -1,9 +1,10 @@
 # Notes
 
 ## Open questions
-- **Should a `Can move from` date after 2099-12-31 be allowed as a cutover?** Taken as no. The date is
-  printed, since the limit doesn't apply to it, but `--cutover` refuses it like any other. So there,
-  rule 12 says what that cutover would list if it were allowed.
+- **What does a pause credit after an upgrade or new users that were free on a grace day?** Taken as
+  a share of what was charged, so at the earlier plan and users. Crediting it "just as without the
+  option" would give back money that was never charged, against rule 2. Its end is charged at the
+  new plan and users, as without the option.
 
 ## Rules that must always hold
 1. No day of service is billed twice.
@@ -21,7 +22,11 @@
 10. A handover loses no credit and makes none up, and rules 1 to 5 hold from there on.
 11. Time grows only in proportion to a customer's history.
 12. A hold's `Can move from` date is true: that cutover lists the customer under `move`, and no
-    earlier one does.
+    earlier one does, with the same grace days. A date after 2099-12-31 is still printed, though
+    `--cutover` refuses it.
+13. An upgrade or new users on a grace day make no part-period charge and no credit under the new
+    rules. Nothing else gets grace, and without `--grace-days` no day is a grace day.
+14. The renewal after them bills the plan and users then in force.
 
 ## Other rules
 - The older module keeps its three faults: every month counts as 30 days, an upgrade leaves a pending
@@ -35,7 +40,10 @@
 - A renewal comes before the operations dated that day, so a downgrade made on a billing date waits a
   month. Operations on one day go in the order of their rows.
 - A mid-period change credits the rest of the period at the old rate and charges it at the new one,
-  from the day of the change. Both reach the next renewal's invoice, and there's no invoice between.
+  from the day of the change, unless rule 13 applies. Both reach the next renewal's invoice, and
+  there's no invoice between.
+- The end of a pause is charged at the plan and users then in force, even those added on a grace day.
+  A pause that ends on its `until` date does so before that day's rows.
 - Part-period charges and credits are each rounded down to a cent, so pausing and resuming on one day
   can cost a cent.
 - Credit pays later invoices until it's used up. It's never paid out, and never expires.
