@@ -6,19 +6,34 @@ import ./ledger { AmountTooLarge, Ledger, Opening }
 import ./legacy { Legacy }
 import ./periods { Period }
 
+// An upgrade or new users cost nothing extra in this many days before each billing date.
+pub type GraceDays = Int where 1 <= it <= 14
+
 type Status = active | paused(until: Date?)
 
 // What the customer has asked for so far.
 data Terms { plan: Plan, users: Users, status: Status = :active, pending: Downgrade? = none }
 
-pub type Account { customer: Text, terms: Terms, invoice_count: Size = 0, ledger: Ledger }
+pub type Account {
+  customer: Text,
+  pub readonly grace_days: GraceDays?,
+  terms: Terms,
+  invoice_count: Size = 0,
+  ledger: Ledger,
+}
   // From the first invoice on, the ledger charges for the current plan and users, unless paused.
+  // It may charge less on a grace day, but never more.
   claim if @invoice_count == 0 {
     @ledger.rate() is none and @terms.status is :active
   } else if @terms.status is :paused(_) {
     @ledger.rate() is none
   } else {
-    @ledger.rate() is some(rate) and rate.units == @terms.plan.price.units * @terms.users
+    @ledger.rate() is some(rate)
+      and if @is_grace_day(@ledger.today) {
+        rate.units <= @terms.plan.price.units * @terms.users
+      } else {
+        rate.units == @terms.plan.price.units * @terms.users
+      }
   }
   // An account keeps one ledger for life, so the ledger's rules cover all that it has been billed.
   claim every method { @ledger.continues(old @ledger) }
@@ -26,17 +41,28 @@ pub type Account { customer: Text, terms: Terms, invoice_count: Size = 0, ledger
   claim every method except [renew] {
     @ledger.invoices == old @ledger.invoices and @next_billing_date() == old @next_billing_date()
   }
-  // Each day ends up billed at the rate of the terms in force on it, and then stays that way.
+  // Each day ends up billed at the rate of the terms in force on it, less what grace has waived,
+  // and then stays that way.
   claim every method {
     every day: Date {
       if day < old @ledger.today {
         @ledger.rate_on(day) == (old @ledger).rate_on(day)
       } else if day < @ledger.today {
-        @ledger.rate_on(day) == (old @terms).rate_on(day)
+        @ledger.rate_on(day) == (old @terms).rate_on(day) - old @waived()
       }
     }
   }
   claim every method { @billing_day() == old @billing_day() }
+  claim every method { @grace_days == old @grace_days }
+
+spec fn Account.is_grace_day(self, day: Date) -> Bool {
+  @grace_days is some(count) and 1 <= time.days_between(day, @ledger.period.end) <= count
+}
+
+// How much of the terms' monthly rate isn't being charged, in cents.
+spec fn Account.waived(self) -> Int {
+  if @ledger.rate() is some(rate) { @terms.plan.price.units * @terms.users - rate.units } else { 0 }
+}
 
 spec fn Terms.is_paused_on(self, day: Date) -> Bool {
   @status is :paused(until) and not (until is some(end) and end <= day)
@@ -48,7 +74,8 @@ spec fn Terms.rate_on(self, day: Date) -> Int {
 }
 
 // The account's first `renew` issues the invoice for the day of the signup.
-pub fn Account.open(signup: Signup) -> Account {
+pub fn Account.open(signup: Signup, grace_days: GraceDays? = none) -> Account {
+  claim if succeeds { result.grace_days == grace_days }
   claim if succeeds { result.billing_day() == signup.date.day }
   claim if succeeds {
     result.next_billing_date() == signup.date and result.ledger.is_blank()
@@ -60,6 +87,7 @@ pub fn Account.open(signup: Signup) -> Account {
 
   Account {
     customer: signup.customer,
+    grace_days,
     terms: Terms { plan: signup.plan, users: signup.users },
     ledger: Ledger.new(Period.first(signup.date)),
   }
@@ -74,7 +102,11 @@ pub WrongRenewal is Shown {
 }
 
 // Carries on from the older module. The first `renew` issues the invoice after the handover's.
-pub fn Account.take_over(customer: Str, handover: Handover) -> Account {
+pub fn Account.take_over(
+  customer: Str,
+  handover: Handover,
+  grace_days: GraceDays? = none,
+) -> Account {
   spec totals = handover.invoice.totals
 
   // No credit is lost or made up, and the period counts as charged just what the invoice says.
@@ -83,6 +115,8 @@ pub fn Account.take_over(customer: Str, handover: Handover) -> Account {
       and result.ledger.opening == Opening { invoiced: totals.renewal, credit: totals.credit_left }
       and result.ledger.invoices.is_empty()
   }
+
+  claim if succeeds { result.grace_days == grace_days and result.waived() == 0 }
 
   // The billing day and the numbering carry on.
   claim if succeeds {
@@ -129,6 +163,7 @@ pub fn Account.take_over(customer: Str, handover: Handover) -> Account {
 
   Account {
     customer,
+    grace_days,
     terms,
     invoice_count: handover.invoice_count,
     ledger: Ledger.take_over(handover.period, rate, invoice.totals.credit_left),
@@ -174,16 +209,42 @@ pub fn Account.apply(edit self, date: Date, change: Change) {
     }
   }
 
-  // The new terms are billed from the day of the change.
+  // The new terms are billed from the day of the change, and in full unless it gets grace.
+  spec has_grace = change is :upgrade(_) | :add_users(_) and (old self).is_grace_day(date)
   claim if succeeds and change is not :downgrade(_) { @ledger.today == date }
+  claim if succeeds and change is not :downgrade(_) and not has_grace { @waived() == 0 }
+  claim if fails or change is :downgrade(_) { @waived() == old @waived() }
+
+  // An upgrade or new users on a grace day make no charge and no credit. A pause that had run out
+  // by then is still charged from its own end.
+  claim if succeeds and has_grace {
+    if old @terms.status is :paused(some(until)) and until <= date {
+      last Account.resume(resumed, until) returned _ and @ledger.has_same_entries(resumed.ledger)
+    } else {
+      @ledger.has_same_entries(old @ledger)
+    }
+  }
 
   if @terms.pause_end() is some(until) and until <= date { @resume(until) }
   if @terms.refusal(date, change) is some(reason) { fail reason }
 
   // A downgrade leaves the rate as it is until a renewal.
   terms = @terms.after(change)
-  if change is not :downgrade(_) { @ledger.change_rate(date, terms.rate()) }
+  if change is not :downgrade(_) {
+    rate = terms.rate()  // One that's too large is refused even on a grace day.
+    if @gets_grace(date, change) {
+      @ledger.keep_rate(date)
+    } else {
+      @ledger.change_rate(date, rate)
+    }
+  }
+
   @terms = terms
+}
+
+fn Account.gets_grace(self, date: Date, change: Change) -> Bool {
+  count = @grace_days else return false
+  change is :upgrade(_) | :add_users(_) and time.days_between(date, @next_billing_date()) <= count
 }
 
 // Issues the invoice of the next billing date.
@@ -200,6 +261,7 @@ pub fn Account.renew(edit self) -> Invoice {
 
   claim if succeeds { result.totals.renewal.units == @terms.rate_on(result.date) }
   claim if succeeds { result.users == @terms.users == old @terms.users }
+  claim if succeeds { @waived() == 0 }
   claim every day: Date {
     if succeeds and day >= result.date {
       @terms.is_paused_on(day) == (old @terms).is_paused_on(day)

@@ -1,9 +1,9 @@
-import ./billing { Operation }
+import ./billing { Operation, Totals }
 import ./handovers { Baseline }
 import ./samples { basic, business, day, downgrade_to, signup_on, team }
 
-fn invoiced_on(date: Str) -> Account {
-  var account = Account.open(signup_on(date))
+fn invoiced_on(date: Str, grace_days: GraceDays? = none) -> Account {
+  var account = Account.open(signup_on(date), grace_days)
   _ = account.renew()
   account
 }
@@ -66,6 +66,45 @@ test "a change that's too large to bill isn't half made" {
   expect invoice.users == 1 and invoice.totals.due == 30
 }
 
+test "the grace days are the last ones before a billing date, which isn't one itself" {
+  (date, part_period, credit_used) = each(
+    ("2026-04-01", "60.00", "30.00"),
+    ("2026-04-27", "8.00", "4.00"),
+    ("2026-04-28", "0.00", "0.00"),
+    ("2026-04-30", "0.00", "0.00"),
+  )
+  var account = invoiced_on("2026-03-01", 3)
+  _ = account.renew()
+  account.apply(day(date), :add_users(1))
+  totals = account.renew().totals
+  expect totals.renewal == 60
+  expect "{totals.part_period}" == part_period and "{totals.credit_used}" == credit_used
+}
+
+test "a pause after a free upgrade credits only what was charged, and its end costs the new rate" {
+  var account = invoiced_on("2026-04-01", 3)
+  account.apply(day("2026-04-28"), :upgrade(business))
+  account.apply(day("2026-04-29"), :pause(day("2026-04-30")))
+  expect account.renew().totals
+    == Totals { renewal: 62, part_period: 2.06, credit_used: 2, due: 62.06, credit_left: 0 }
+}
+
+test "a pause that runs out on a grace day is charged without that day's new users" {
+  var account = invoiced_on("2026-04-01", 3)
+  account.apply(day("2026-04-21"), :pause(day("2026-04-29")))
+  account.apply(day("2026-04-29"), :add_users(1))
+  expect account.renew().totals
+    == Totals { renewal: 60, part_period: 2, credit_used: 10, due: 52, credit_left: 0 }
+}
+
+test "a grace day has the same refusals" {
+  var account = invoiced_on("2026-04-01", 3)
+  date = day("2026-04-30")
+  expect account.apply(date, :upgrade(team)) fails Refusal.not_an_upgrade
+  expect account.apply(date, :add_users(1 << 60)) fails AmountTooLarge {}
+  expect account.renew().totals.due == 30
+}
+
 // The changes are made on the day of the signup. The handover is after 2026-02-28's invoice.
 fn handover_after(changes: [Change]) -> Handover {
   var baseline = Baseline.open(signup_on("2025-12-31"))
@@ -89,6 +128,12 @@ test "the month of a handover earns no more credit than the older module charged
   var account = Account.take_over("acme", handover_after([]))
   account.apply(day("2026-02-28"), :pause(none))
   expect account.renew().totals.credit_left == 30
+}
+
+test "the month of a handover has its grace days" {
+  var account = Account.take_over("acme", handover_after([]), 1)
+  account.apply(day("2026-03-30"), :upgrade(business))
+  expect account.renew().totals.due == 62
 }
 
 test "a pause is taken over with its end, and with all of its credit, though that was too much" {

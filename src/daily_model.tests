@@ -1,7 +1,7 @@
 // Compares the new rules with a model that has no charges or credits. It lives through one day at a
 // time, and adds up what each day's service is worth.
 import time { Date }
-import ./accounts { Account }
+import ./accounts { Account, GraceDays }
 import ./billing { Amount, Change, Downgrade, Plan, Refusal, Signup }
 import ./samples { day, later }
 
@@ -14,6 +14,7 @@ type Step = wait(Days) | upgrade(Tier) | downgrade(Tier, Days) | add_user | paus
 
 type Model {
   cents_per_tier: Int,
+  grace_days: GraceDays?,
   signup_date: Date,
   today: Date,
   months: Int = 0,
@@ -21,6 +22,7 @@ type Model {
   users: Int = 1,
   pending: (Tier, Date)? = none,
   service_from: Date,
+  free_parts: Int = 0,  // Changes on grace days added this much to a month's worth.
   parts_served: Int = 0,
   rate_changes: Int = 0,  // This counts from the last invoice.
 }
@@ -39,10 +41,15 @@ fn Model.monthly_parts(self) -> Int {
   if @is_paused() { 0 } else { @tier * @cents_per_tier * @users * parts_per_cent }
 }
 
+fn Model.is_grace_day(self) -> Bool {
+  @grace_days is some(count) and later(@today, count) >= @billing_date(@months + 1)
+}
+
 // Returns true if the new day is a billing date.
 fn Model.finish_day(edit self) -> Bool {
   next_billing_date = @billing_date(@months + 1)
-  @parts_served += @monthly_parts() / time.days_between(@billing_date(@months), next_billing_date)
+  days = time.days_between(@billing_date(@months), next_billing_date)
+  @parts_served += (@monthly_parts() - @free_parts) / days
   @today = later(@today, 1)
   if @today < next_billing_date {
     if @today == @service_from { @rate_changes += 1 }
@@ -50,6 +57,7 @@ fn Model.finish_day(edit self) -> Bool {
   }
 
   @months += 1
+  @free_parts = 0
   if @pending is some((tier, date)) and date <= @today {
     @tier = tier
     @pending = none
@@ -94,13 +102,38 @@ fn Model.try_change(edit self, step: Step) -> (Change, Bool) {
   }
 }
 
+// The step was allowed, and a month was worth `parts_before` until then.
+fn Model.count_change(edit self, step: Step, parts_before: Int) {
+  match step {
+    :downgrade(_, _) => {}
+    :upgrade(_) | :add_user if @is_grace_day() => @free_parts += @monthly_parts() - parts_before
+    else => {
+      @free_parts = 0
+      @rate_changes += 1
+    }
+  }
+}
+
 // How far one invoice is from what the model says that it should come to.
 data Discrepancy { parts_overpaid: Int, rate_changes: Int }
 
-fn discrepancies(cents_per_tier: Int, start: Days, steps: List<Step>) -> List<Discrepancy> {
+fn discrepancies(
+  cents_per_tier: Int,
+  start: Days,
+  steps: List<Step>,
+  grace_days: GraceDays? = none,
+) -> List<Discrepancy> {
   date = later(day("2027-12-29"), start)
-  var model = Model { cents_per_tier, signup_date: date, today: date, service_from: date }
-  var account = Account.open(Signup { customer: "acme", date, plan: model.plan(2), users: 1 })
+  var model = Model {
+    cents_per_tier,
+    grace_days,
+    signup_date: date,
+    today: date,
+    service_from: date,
+  }
+
+  signup = Signup { customer: "acme", date, plan: model.plan(2), users: 1 }
+  var account = Account.open(signup, grace_days)
   var paid = account.renew().totals.due, overpaid_before = 0, found = List<Discrepancy>()
   for step in steps + [Step.wait(70)] {
     if step is :wait(days) {
@@ -118,11 +151,12 @@ fn discrepancies(cents_per_tier: Int, start: Days, steps: List<Step>) -> List<Di
         overpaid_before = overpaid
       }
     } else {
+      parts_before = model.monthly_parts()
       (change, is_allowed) = model.try_change(step)
       var was_accepted = true
       account.apply(model.today, change) catch Refusal(_) { was_accepted = false }
       expect was_accepted == is_allowed
-      if is_allowed and step is not :downgrade(_, _) { model.rate_changes += 1 }
+      if is_allowed { model.count_change(step, parts_before) }
     }
   }
 
@@ -132,6 +166,21 @@ fn discrepancies(cents_per_tier: Int, start: Days, steps: List<Step>) -> List<Di
 // At these prices each day costs whole cents, so the comparison is exact.
 test "customers pay once for each day of service" (start: Days, steps: List<Step>) {
   for invoice in discrepancies(parts_per_cent, start, steps) { expect invoice.parts_overpaid == 0 }
+}
+
+type ShortWait = Int where 0 <= it <= 4
+
+// These steps come close together, so that several fall in the same grace days.
+test "only what's added on a grace day is free, and only until a pause or the renewal" (
+  start: Days,
+  grace_days: GraceDays,
+  steps: List<(ShortWait, Step)>,
+) {
+  var all_steps: List<Step> = [:wait(26 - grace_days)]
+  for (wait, step) in steps { all_steps.extend([:wait(wait), step]) }
+  for invoice in discrepancies(parts_per_cent, start, all_steps, grace_days) {
+    expect invoice.parts_overpaid == 0
+  }
 }
 
 type Cents = Int where 1 <= it <= 100_000

@@ -170,6 +170,11 @@ pub spec fn Ledger.continues(self, earlier: Ledger) -> Bool {
   earlier.journal.is_prefix_of(@journal) and earlier.today <= @today and earlier.opening == @opening
 }
 
+// Nothing has been charged or credited since `earlier`.
+pub spec fn Ledger.has_same_entries(self, earlier: Ledger) -> Bool {
+  @journal == earlier.journal and @unbilled == earlier.unbilled and @credit == earlier.credit
+}
+
 pub spec fn Ledger.is_blank(self) -> Bool {
   @journal.is_empty() and @invoices.is_empty() and @opening == Opening {}
 }
@@ -212,6 +217,14 @@ pub fn Ledger.change_rate(edit self, date: Date, rate: Amount?) {
   @unbilled = unbilled
   if unused is some(item) { @journal = proof_only(@journal + [:credit(item)]) }
   if remaining is some(item) { @journal = proof_only(@journal + [:charge(item)]) }
+}
+
+// Moves on to `date` with no charge and no credit, so the running charge still pays for its days.
+pub fn Ledger.keep_rate(edit self, date: Date) {
+  require @today <= date < @period.end
+  claim @today == date and @has_same_entries(old self)
+
+  @today = date
 }
 
 // Charges for all of `period` in advance, unless `rate` is none, and settles what has built up.
