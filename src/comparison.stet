@@ -1,5 +1,6 @@
 // Replays a customer's history under both sets of rules, and looks ahead after each operation.
 import time { Date }
+import ./accounts { GraceDays }
 import ./billing { History, Invoice, Money, Operation }
 import ./pairs { Pair }
 import ./runs { Run, Start }
@@ -139,14 +140,20 @@ spec fn is_borne_out(start: Start, history: History, horizon: Date, verdict: Dif
 }
 
 // Returns the customer's first differing invoice, past or future, or none if they can be moved.
-pub fn first_difference(history: History) -> Difference? {
+pub fn first_difference(history: History, grace_days: GraceDays? = none) -> Difference? {
   // Nobody is cleared to move if one of their invoices would change, or held back if none would.
   claim if succeeds {
-    is_borne_out(Start { signup: history.signup }, history, history.signup.date, result)
+    is_borne_out(Start { signup: history.signup, grace_days }, history, history.signup.date, result)
   }
 
   var line = history.line
-  replay(history, Pair.open(history.signup), 0, history.signup.date, edit line) catch e {
+  replay(
+    history,
+    Pair.open(history.signup, grace_days),
+    0,
+    history.signup.date,
+    edit line,
+  ) catch e {
     fail Stopped { line, reason: "{e}" }
   }
 }

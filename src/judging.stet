@@ -1,6 +1,6 @@
 // Decides where a customer's comparison starts: at their signup, or at the handover for a cutover.
 import time { Date }
-import ./accounts { Account }
+import ./accounts { Account, GraceDays }
 import ./billing { History }
 import ./comparison { Difference, Stopped }
 import ./handovers { Baseline, Handover }
@@ -17,32 +17,37 @@ pub data Verdict {
 pub fn Verdict.can_move(self) -> Bool { @difference is none }
 
 // Both sides really were run from where this cutover puts them, as far as the verdict needs.
-spec fn Verdict.is_borne_out(self, history: History, cutover: Date?) -> Bool {
+spec fn Verdict.is_borne_out(
+  self,
+  history: History,
+  cutover: Date?,
+  grace_days: GraceDays?,
+) -> Bool {
   any Pair.renew(pair) returned _ {
-    pair.run.start.suits(history, cutover)
+    pair.run.start.suits(history, cutover, grace_days)
       and pair.run.start.handover == @handover
       and comparison.bears_out(pair.run, history, cutover else history.signup.date, @difference)
   }
 }
 
-// A run from the handover for that date really did clear the customer.
-spec fn Verdict.has_true_date(self, history: History) -> Bool {
+// A run from the handover for that date, with the same grace days, really did clear the customer.
+spec fn Verdict.has_true_date(self, history: History, grace_days: GraceDays?) -> Bool {
   if @can_move_from is some(date) {
     any Pair.renew(pair) returned _ {
-      pair.run.start.suits(history, date) and pair.run.clears(history, date)
+      pair.run.start.suits(history, date, grace_days) and pair.run.clears(history, date)
     }
   } else {
     true
   }
 }
 
-pub fn judge(history: History, cutover: Date?) -> Verdict {
+pub fn judge(history: History, cutover: Date?, grace_days: GraceDays? = none) -> Verdict {
   // A customer is cleared exactly when none of the invoices that count would change.
   claim if succeeds {
-    result.customer == history.signup.customer and result.is_borne_out(history, cutover)
+    result.customer == history.signup.customer and result.is_borne_out(history, cutover, grace_days)
   }
 
-  claim if succeeds { result.has_true_date(history) }
+  claim if succeeds { result.has_true_date(history, grace_days) }
   claim if succeeds {
     (result.can_move_from is none) == (cutover is none or result.can_move())
   }
@@ -53,44 +58,51 @@ pub fn judge(history: History, cutover: Date?) -> Verdict {
   }
 
   customer = history.signup.customer
-  date = cutover else return Verdict { customer, difference: comparison.first_difference(history) }
+  date = cutover
+    else return Verdict { customer, difference: comparison.first_difference(history, grace_days) }
   var line = history.line
-  judge_at(history, date, edit line) catch e { fail Stopped { line, reason: "{e}" } }
+  judge_at(history, date, grace_days, edit line) catch e { fail Stopped { line, reason: "{e}" } }
 }
 
 // This and the functions below keep `line` at the row that they're working on, in case they fail.
-fn judge_at(history: History, cutover: Date, edit line: Int) -> Verdict {
+fn judge_at(history: History, cutover: Date, grace_days: GraceDays?, edit line: Int) -> Verdict {
   require history.operations.all(operation => operation.date >= history.signup.date)
   claim if succeeds {
-    result.customer == history.signup.customer and result.is_borne_out(history, cutover)
+    result.customer == history.signup.customer and result.is_borne_out(history, cutover, grace_days)
   }
 
-  claim if succeeds { result.has_true_date(history) }
+  claim if succeeds { result.has_true_date(history, grace_days) }
   claim if succeeds { (result.can_move_from is none) == result.can_move() }
 
   var baseline = Baseline.open(history.signup)
-  verdict = try_cutover(history, edit baseline, cutover, edit line)
+  verdict = try_cutover(history, edit baseline, cutover, grace_days, edit line)
   held = verdict.difference else return verdict
-  can_move_from = earliest_move(history, edit baseline, held.newer.date, edit line)
+  can_move_from = earliest_move(history, edit baseline, held.newer.date, grace_days, edit line)
   Verdict { ..verdict, can_move_from }
 }
 
 // While invoices agree, the new rules have just what a handover at the latest one would give them.
 // So no cutover up to a differing invoice can clear a customer, and the next to try is the day
 // after it. Each try starts where the one before stopped, which keeps the time linear.
-fn earliest_move(history: History, edit baseline: Baseline, held_on: Date, edit line: Int) -> Date {
+fn earliest_move(
+  history: History,
+  edit baseline: Baseline,
+  held_on: Date,
+  grace_days: GraceDays?,
+  edit line: Int,
+) -> Date {
   proved require is_at_invoice(baseline, history)
   claim if succeeds {
     any Pair.renew(pair) returned _ {
-      pair.run.start.suits(history, result) and pair.run.clears(history, result)
+      pair.run.start.suits(history, result, grace_days) and pair.run.clears(history, result)
     }
   }
 
   var differs_on = held_on
   loop {
     cutover = differs_on.plus_days(1) else panic("an invoice has a month after it")
-    difference =
-      try_cutover(history, edit baseline, cutover, edit line).difference else return cutover
+    difference = try_cutover(history, edit baseline, cutover, grace_days, edit line).difference
+      else return cutover
     differs_on = difference.newer.date
   }
 }
@@ -105,12 +117,13 @@ fn try_cutover(
   history: History,
   edit baseline: Baseline,
   cutover: Date,
+  grace_days: GraceDays?,
   edit line: Int,
 ) -> Verdict {
   proved require is_at_invoice(baseline, history)
   require cutover <= history.signup.date or baseline.invoice.date < cutover
   claim if succeeds {
-    result.customer == history.signup.customer and result.is_borne_out(history, cutover)
+    result.customer == history.signup.customer and result.is_borne_out(history, cutover, grace_days)
   }
 
   claim if succeeds {
@@ -119,13 +132,14 @@ fn try_cutover(
 
   signup = history.signup
   if cutover <= signup.date {
-    difference = comparison.replay(history, Pair.open(signup), 0, signup.date, edit line)
+    pair = Pair.open(signup, grace_days)
+    difference = comparison.replay(history, pair, 0, signup.date, edit line)
     return Verdict { customer: signup.customer, difference }
   }
 
   bill_alone(history, edit baseline, cutover, edit line)
   handover = baseline.handover()
-  pair = Pair.take_over(baseline, handover)
+  pair = Pair.take_over(baseline, handover, grace_days)
   horizon = max(baseline.horizon, cutover)
   difference = comparison.replay(history, pair, baseline.operation_count, horizon, edit line)
   Verdict { customer: signup.customer, handover, difference }

@@ -56,3 +56,12 @@ test "the date that a customer can move from may be after 2099" {
   verdict = verdict_on("2099-12-31", "2099-04-01", [("2099-04-16", :pause(day("2109-12-16")))])
   expect verdict.can_move_from == day("2110-01-02")
 }
+
+// Both changes fall in months of 30 days, so only grace makes an invoice differ.
+test "the date that a customer can move from is for the same grace days" {
+  history = history_of("2026-04-01", [("2026-04-28", :add_users(1)), ("2026-06-27", :add_users(1))])
+  cutover = day(each("2026-04-01", "2026-04-02"))
+  expect judge(history, cutover).can_move() and judge(history, cutover, 2).can_move()
+  expect judge(history, cutover, 3).can_move_from == day("2026-05-02")
+  expect judge(history, cutover, 4).can_move_from == day("2026-07-02")
+}

@@ -37,7 +37,7 @@ fn problem_in(file: cli.File, problem: Str) -> Failure {
 spec fn are_verdicts_on(verdicts: [Verdict], histories: [History], cutover: Date?) -> Bool {
   verdicts.size == histories.size and every at, verdict in verdicts {
     verdict.customer == histories[at].signup.customer
-      and any judging.judge(history, date) returned found {
+      and any judging.judge(history, date, _) returned found {
         history == histories[at] and date == cutover and found == verdict
       }
   }
@@ -88,7 +88,7 @@ fn main() -> u8 {
   // A report on nobody would read as a go-ahead.
   claim before report.text(reported, _) { reported.size > 0 }
 
-  claim before judging.judge(history, cutover) {
+  claim before judging.judge(history, cutover, _) {
     input.names_no_far_date(history) and not (cutover is some(date) and date.year > 2099)
   }
 

@@ -1,13 +1,14 @@
 // One subscription, as the older module and its replacement each see it. Nothing can be proved
 // about Python, so a Pair records for proofs what both sides were told, and what they answered.
 import time { Date }
-import ./accounts { Account }
+import ./accounts { Account, GraceDays }
 import ./billing { Invoice, Operation, Signup }
 import ./handovers { Baseline, Handover }
 import ./legacy { OldAccount }
 import ./runs { Run, Start }
 
 pub type Pair { older: OldAccount, newer: Account, pub readonly run: ProofOnly<Run> }
+  claim @newer.grace_days == @run.start.grace_days
   // Nothing happens to either side that the run leaves out.
   claim every method {
     OldAccount.open never called
@@ -18,33 +19,33 @@ pub type Pair { older: OldAccount, newer: Account, pub readonly run: ProofOnly<R
   claim every method except [apply] { OldAccount.apply never called and Account.apply never called }
   claim every method except [renew] { OldAccount.renew never called and Account.renew never called }
 
-pub fn Pair.open(signup: Signup) -> Pair {
+pub fn Pair.open(signup: Signup, grace_days: GraceDays? = none) -> Pair {
   claim if succeeds {
     OldAccount.open(signup) called
-      and Account.open(signup) called
-      and result.run == Run { start: Start { signup } }
+      and Account.open(signup, grace_days) called
+      and result.run == Run { start: Start { signup, grace_days } }
   }
 
   Pair {
     older: OldAccount.open(signup),
-    newer: Account.open(signup),
-    run: proof_only(Run { start: Start { signup } }),
+    newer: Account.open(signup, grace_days),
+    run: proof_only(Run { start: Start { signup, grace_days } }),
   }
 }
 
 // The older side is a copy, so the baseline can go on to a later handover.
-pub fn Pair.take_over(baseline: Baseline, handover: Handover) -> Pair {
-  spec start = Start { signup: baseline.signup, handover, earlier: baseline.operations }
+pub fn Pair.take_over(baseline: Baseline, handover: Handover, grace_days: GraceDays?) -> Pair {
+  spec start = Start { signup: baseline.signup, grace_days, handover, earlier: baseline.operations }
   claim if succeeds {
     OldAccount.duplicate called
-      and last Account.take_over(baseline.signup.customer, handover) returned account
+      and last Account.take_over(baseline.signup.customer, handover, grace_days) returned account
       and identical(account, result.newer)
       and result.run == Run { start, operations: start.earlier }
   }
 
   Pair {
     older: baseline.duplicate_account(),
-    newer: Account.take_over(baseline.signup.customer, handover),
+    newer: Account.take_over(baseline.signup.customer, handover, grace_days),
     run: proof_only(Run { start, operations: start.earlier }),
   }
 }

@@ -1,7 +1,7 @@
 // Compares the verdicts with plain runs of both sides, which make no copies and remember nothing.
 // Each forecast is a new run from the signup, with its dates from Stet's own calendar.
 import time { Date }
-import ./accounts { Account }
+import ./accounts { Account, GraceDays }
 import ./billing { Change, Downgrade, History, Invoice, Operation, Refusal, Signup, Totals }
 import ./comparison { Difference, first_difference }
 import ./handovers { Handover }
@@ -20,9 +20,14 @@ type PlainRun {
   differing: List<(Invoice, Invoice)> = [],
 }
 
-fn PlainRun.new(log: History, cutover: Date?) -> PlainRun {
+fn PlainRun.new(log: History, cutover: Date?, grace_days: GraceDays? = none) -> PlainRun {
   signup = log.signup
-  var run = PlainRun { signup, older: OldAccount.open(signup), newer: Account.open(signup) }
+  var run = PlainRun {
+    signup,
+    older: OldAccount.open(signup),
+    newer: Account.open(signup, grace_days),
+  }
+
   while cutover is some(date) and run.billing_date() < date {
     earlier = log.operations.filter(operation => operation.date < run.billing_date())
     for row in earlier[run.earlier_count..] { run.older.apply(row.date, row.change) }
@@ -32,7 +37,10 @@ fn PlainRun.new(log: History, cutover: Date?) -> PlainRun {
     run.handover = plain_handover(earlier, run.older.renew(), run.months, period)
   }
 
-  if run.handover is some(handover) { run.newer = Account.take_over(signup.customer, handover) }
+  if run.handover is some(handover) {
+    run.newer = Account.take_over(signup.customer, handover, grace_days)
+  }
+
   run
 }
 
@@ -83,10 +91,11 @@ fn PlainRun.wait_until(edit self, date: Date) {
 fn differing_invoices(
   log: History,
   cutover: Date?,
+  grace_days: GraceDays?,
   count: Int,
   renewals: Int,
 ) -> List<(Invoice, Invoice)> {
-  var run = PlainRun(log, cutover), scheduled: List<Date> = [log.signup.date]
+  var run = PlainRun(log, cutover, grace_days), scheduled: List<Date> = [log.signup.date]
   if cutover is some(date) { scheduled.push(date) }
   for at, operation in log.operations[..count] {
     if operation.change is :downgrade(downgrade) { scheduled.push(downgrade.not_before) }
@@ -117,13 +126,17 @@ fn written_gap(older: Invoice, newer: Invoice) -> Text {
 }
 
 // This looks five years ahead, and then walks back through the log for the causes.
-fn plain_difference(log: History, cutover: Date? = none) -> Difference? {
-  (older, newer) = try differing_invoices(log, cutover, log.operations.size, 60).first()
+fn plain_difference(
+  log: History,
+  cutover: Date? = none,
+  grace_days: GraceDays? = none,
+) -> Difference? {
+  (older, newer) = try differing_invoices(log, cutover, grace_days, log.operations.size, 60).first()
   count_before = log.operations.count(operation => operation.date < newer.date)
   var gap_after = written_gap(older, newer), changed_by = List<Frozen<Operation>>()
   for count in reverse PlainRun(log, cutover).earlier_count..count_before {
     operation = log.operations[count]
-    forecast = differing_invoices(log, cutover, count, 12)
+    forecast = differing_invoices(log, cutover, grace_days, count, 12)
     foreseen = forecast.first_where(invoices => invoices.1.date == newer.date)
       else return Difference { older, newer, since: operation, changed_by }
     gap_before = written_gap(foreseen.0, foreseen.1)
@@ -251,24 +264,24 @@ fn older_log_of(signup_date: Date, steps: [(Wait, Step)]) -> History {
 }
 
 // This tries each handover in turn from the signup on, and skips none.
-fn plain_earliest_move(log: History) -> Date {
+fn plain_earliest_move(log: History, grace_days: GraceDays?) -> Date {
   var cutover = log.signup.date, months = 0
-  while not differing_invoices(log, cutover, log.operations.size, 2).is_empty() {
+  while not differing_invoices(log, cutover, grace_days, log.operations.size, 2).is_empty() {
     cutover = later(log.signup.date.plus_months(months) else panic("a nearby date"), 1)
     months += 1
   }
 
-  expect differing_invoices(log, cutover, log.operations.size, 60).is_empty()
+  expect differing_invoices(log, cutover, grace_days, log.operations.size, 60).is_empty()
   cutover
 }
 
-fn plain_verdict(log: History, cutover: Date) -> Verdict {
-  difference = plain_difference(log, cutover)
+fn plain_verdict(log: History, cutover: Date, grace_days: GraceDays? = none) -> Verdict {
+  difference = plain_difference(log, cutover, grace_days)
   Verdict {
     customer: "acme",
     handover: PlainRun(log, cutover).handover,
     difference,
-    can_move_from: difference.map(_ => plain_earliest_move(log)),
+    can_move_from: difference.map(_ => plain_earliest_move(log, grace_days)),
   }
 }
 
@@ -293,4 +306,20 @@ test "any two changes before a handover, and any one on the day of its invoice" 
     log = older_log_of(day("2027-08-31"), [(15, first), (0, second), (15, third)])
     expect judge(log, day("2027-10-01")) == plain_verdict(log, day("2027-10-01"))
   }
+}
+
+test "with grace days, the verdicts and their dates are what plain runs show" (
+  month: Month,
+  billing_day: BillingDay,
+  grace_days: GraceDays,
+  steps: List<(Wait, Step)>,
+  offset: Offset,
+) {
+  signup_date = billing_day.in_month(month)
+  log = log_of(signup_date, steps)
+  expect judge(log, none, grace_days).difference == plain_difference(log, none, grace_days)
+
+  older_log = older_log_of(signup_date, steps)
+  cutover = later(signup_date, offset)
+  expect judge(older_log, cutover, grace_days) == plain_verdict(older_log, cutover, grace_days)
 }

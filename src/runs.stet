@@ -1,22 +1,30 @@
 // What a verdict has to rest on. Only claims use this, and it shares no code with the comparison.
 import time { Date }
+import ./accounts { GraceDays }
 import ./billing { History, Invoice, Operation, Signup }
 import ./handovers { Handover }
 
-// Where the new rules came in, and the operations that only the older module got before that.
-pub spec data Start { signup: Signup, handover: Handover? = none, earlier: List<Operation> = [] }
+// Where the new rules came in, with which grace days, and the operations that only the older module
+// got before that.
+pub spec data Start {
+  signup: Signup,
+  grace_days: GraceDays?,
+  handover: Handover? = none,
+  earlier: List<Operation> = [],
+}
 
 // The handover is just after the last invoice that's dated before the cutover, if there is one.
-pub spec fn Start.suits(self, history: History, cutover: Date?) -> Bool {
+pub spec fn Start.suits(self, history: History, cutover: Date?, grace_days: GraceDays?) -> Bool {
   if cutover is some(date) and history.signup.date < date {
     @signup == history.signup
+      and @grace_days == grace_days
       and @handover is some(handover)
       and handover.period.billing_day == history.signup.date.day
       and handover.period.start == handover.invoice.date
       and handover.invoice.date < date <= handover.period.end
       and is_all_before(@earlier, history, handover.invoice.date)
   } else {
-    self == Start { signup: history.signup }
+    self == Start { signup: history.signup, grace_days }
   }
 }
 
