@@ -1,10 +1,11 @@
-// plan-changes PLANS LOG [--cutover YYYY-MM-DD]
+// plan-changes PLANS LOG [--cutover YYYY-MM-DD] [--grace-days N]
 //
 // Exits with 0 if every customer can be moved over, 1 if some can't, and 2 if there's no report.
 import cli
 import io
 import system
 import time { Date }
+import ./accounts { GraceDays }
 import ./billing { History }
 import ./input
 import ./judging { Verdict }
@@ -14,13 +15,14 @@ type Cutover = Date where 1 <= it.year <= input.max_year, "must be from 0001-01-
 
 // Reports which customers can move to the new billing rules with no change to any invoice.
 data Options {
-  plans: cli.File,    // a CSV file with the columns plan,price
-  log: cli.File,      // a CSV file with the columns date,customer,action,plan,users,until
-  cutover: Cutover?,  // compare only the invoices dated on or after this day
+  plans: cli.File,         // a CSV file with the columns plan,price
+  log: cli.File,           // a CSV file with the columns date,customer,action,plan,users,until
+  cutover: Cutover?,       // compare only the invoices dated on or after this day
+  grace_days: GraceDays?,  // make upgrades and new users free in a period's last N days
 }
 
 Options is cli.Cli {
-  plans as "PLANS", log as "LOG", cutover as "--cutover YYYY-MM-DD"
+  plans as "PLANS", log as "LOG", cutover as "--cutover YYYY-MM-DD", grace_days as "--grace-days N"
 }
 
 data Failure { message: Text }
@@ -34,18 +36,21 @@ fn problem_in(file: cli.File, problem: Str) -> Failure {
 }
 
 // Each of these customers has one verdict, and it's the one for their own history.
-spec fn are_verdicts_on(verdicts: [Verdict], histories: [History], cutover: Date?) -> Bool {
+spec fn are_verdicts_on(verdicts: [Verdict], histories: [History], options: Options) -> Bool {
   verdicts.size == histories.size and every at, verdict in verdicts {
     verdict.customer == histories[at].signup.customer
-      and any judging.judge(history, date, _) returned found {
-        history == histories[at] and date == cutover and found == verdict
+      and any judging.judge(history, cutover, grace_days) returned found {
+        history == histories[at]
+          and cutover == options.cutover
+          and grace_days == options.grace_days
+          and found == verdict
       }
   }
 }
 
 fn judge_customers(options: Options) -> List<Verdict> {
   claim if succeeds {
-    any input.read_log returned customers { are_verdicts_on(result, customers, options.cutover) }
+    any input.read_log returned customers { are_verdicts_on(result, customers, options) }
   }
 
   price_list = read_file(options.plans)
@@ -54,9 +59,9 @@ fn judge_customers(options: Options) -> List<Verdict> {
   histories = input.read_log(log, plans) catch e { fail problem_in(options.log, "{e}") }
   var verdicts = List<Verdict>()
   for at, history in histories {
-    invariant are_verdicts_on(verdicts, histories[..at], options.cutover)
+    invariant are_verdicts_on(verdicts, histories[..at], options)
 
-    verdict = judging.judge(history, options.cutover) catch e {
+    verdict = judging.judge(history, options.cutover, options.grace_days) catch e {
       fail problem_in(options.log, "line {e.line}: {e.reason}")
     }
 
