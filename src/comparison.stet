@@ -146,14 +146,9 @@ pub fn first_difference(history: History, grace_days: GraceDays? = none) -> Diff
     is_borne_out(Start { signup: history.signup, grace_days }, history, history.signup.date, result)
   }
 
+  signup = history.signup
   var line = history.line
-  replay(
-    history,
-    Pair.open(history.signup, grace_days),
-    0,
-    history.signup.date,
-    edit line,
-  ) catch e {
+  replay(history, Pair.open(signup, grace_days), 0, signup.date, edit line) catch e {
     fail Stopped { line, reason: "{e}" }
   }
 }
