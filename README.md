@@ -3,7 +3,8 @@
 Tells you which customers can move from an older Python subscription module to new mid-period
 billing with no change to any invoice, and shows the first invoice that would differ for the rest.
 With `--cutover`, it tells you who can move on a given day, what they take with them, and when the
-rest can follow.
+rest can follow. With `--grace-days`, the new rules don't charge for an upgrade or new users just
+before a renewal.
 
 It replays a log of operations through both. After each one it renews copies of both past every date
 that the customer has scheduled, and 12 more times. The new rules still call the Python for their
@@ -103,9 +104,27 @@ it. The older module keeps it either way.
 
 The last line gives the earliest cutover at which the same log lists that customer under `move`.
 Every row counts toward it, so a change that the older module refuses stops the run, even if its
-customer is already held.
+customer is already held. The date can be after 2099-12-31, and `--cutover` still refuses it then.
 
 A distant cutover is slow, since each customer is billed for every month up to it.
+
+## Grace days
+
+    tmp/main sample/plans.csv sample/log.csv --grace-days 3
+
+The grace days are the last N days before each of a customer's billing dates, where N is a whole
+number from 1 to 14. With a renewal on 2026-05-01, these three are April 28, 29 and 30. The billing
+date itself isn't one.
+
+Under the new rules, an `upgrade` or `add_users` on a grace day takes effect at once, but makes no
+part-period charge and no credit. Earlier charges and credits stand, and the next renewal bills the
+new plan and users. The older module has no grace days.
+
+Pauses get no grace. A pause is credited as a share of what was charged, which leaves out a change
+that was free. Its end is charged at the plan and users then in force.
+
+The option works with or without `--cutover`. A `Can move from` date is for a run with the same grace
+days.
 
 ## What's proved and what's tested
 
@@ -113,6 +132,9 @@ Proved of the new rules, from the signup or the handover to the invoices, for an
 they accept:
 - No day of service is billed twice. A day is charged for again only after it has been credited.
 - Each day ends up billed for the plan and users in force on it, and a paused day at a rate of 0.
+  The one exception is a grace day after a free change. It stays at the earlier rate, which is never
+  higher, until a pause or the renewal.
+- An upgrade or new users on a grace day make no charge and no credit, and nothing else gets grace.
 - A renewal charges the plan's price for each user, or nothing during a pause. A part-period charge
   is its days' share of that, rounded down to a cent.
 - Credit for unused time is those days' share of what was charged, rounded down, and never more.
@@ -135,6 +157,7 @@ Proved of each verdict that's given, whatever Python answers:
 - A customer is held only for two invoices that differ, and no earlier ones do.
 - With a cutover, every hold has a `Can move from` date, and a run for that cutover met the rule for
   being cleared. That no earlier cutover would is only tested.
+- The runs behind a verdict and its date all have the grace days that it was asked for.
 - Every customer who was read gets their own verdict. The exit code is 0 only if the report was
   printed and nobody is held, or for `--help`.
 - The report lists each of them exactly once, under `move` if they're cleared and under `hold` if
@@ -168,7 +191,8 @@ Only tested:
   does stop it.
 - That a customer's rows are refused if they're out of date order. The proofs rely on this to know
   that an upgrade came later than a downgrade.
-- The Python, reading the files, and the report's text apart from its `move` and `hold` lines.
+- The Python, reading the options and the files, and the report's text apart from its `move` and
+  `hold` lines.
 
 ## Where things are
 
