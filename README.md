@@ -131,42 +131,47 @@ days.
 Proved of the new rules, from the signup or the handover to the invoices, for any operations that
 they accept:
 - No day of service is billed twice. A day is charged for again only after it has been credited.
-- Each day ends up billed for the plan and users in force on it, and a paused day at a rate of 0.
-  The one exception is a grace day after a free change. It stays at the earlier rate, which is never
-  higher, until a pause or the renewal.
 - An upgrade or new users on a grace day make no charge and no credit, and nothing else gets grace.
+  The earlier rate, which is never higher, goes on until the renewal or a pause. The days after a
+  pause are charged in full, so pausing can raise an invoice.
+- Apart from that, each day is billed for the plan and users in force on it, and a paused day at a
+  rate of 0.
 - A renewal charges the plan's price for each user, or nothing during a pause. A part-period charge
   is its days' share of that, rounded down to a cent.
 - Credit for unused time is those days' share of what was charged, rounded down, and never more.
-- After each invoice, the amounts due so far, less the credit that it shows as left, equal all
-  charges less all credits. After a handover, those are counted from its invoice, whose credit left
-  is one of the credits. So a handover loses no credit and makes none up.
+- The invoices add up: the amounts due so far, less the credit left, equal all charges less all
+  credits.
+- A handover loses no credit and makes none up. The older module's credit is taken over in full,
+  even if it's more than was charged.
 - A later upgrade cancels a pending downgrade, and a renewal changes the plan only for a downgrade
   that's still pending and has come due.
-- They start from the plan, the users and the billing day of the handover's invoice. If Python says
-  that it has a pause or a downgrade, they take the log's latest one, with its date, but no downgrade
-  that an upgrade came after.
+- A handover keeps the signup's billing day, and its invoice's plan and users. If Python has a pause
+  or a pending downgrade, the new rules take the log's latest one, with its `until`. They drop a
+  downgrade if an upgrade came after it.
 
 Proved of each verdict that's given, whatever Python answers:
-- There's a handover just if the signup is before the cutover. It comes after the last invoice dated
-  before the cutover, when the older module has had just the rows dated before that invoice. The next
-  two rules count from there, or else from the signup.
+- A customer who signed up before the cutover is handed over after their last invoice dated before
+  it, and compared from there. Only the rows dated before that invoice go to the older module alone.
+  Anyone else is compared from their signup.
 - A customer is cleared only if both sides got all of their operations in order, renewed at least 12
   times after the cutover and the last date that their rows name, and agreed on every part of every
   invoice.
-- A customer is held only for two invoices that differ, and no earlier ones do.
-- With a cutover, every hold has a `Can move from` date, and a run for that cutover met the rule for
-  being cleared. That no earlier cutover would is only tested.
-- The runs behind a verdict and its date all have the grace days that it was asked for.
+- A customer is held only for an invoice that differs between the two sides, and it's the first of
+  those compared that does.
+- With a cutover, every hold has a `Can move from` date, and a cutover on that date meets the rule
+  for being cleared. That no earlier one does is only tested.
+- A verdict and its `Can move from` date both use the grace days that were asked for.
 - Every customer who was read gets their own verdict. The exit code is 0 only if the report was
   printed and nobody is held, or for `--help`.
 - The report lists each of them exactly once, under `move` if they're cleared and under `hold` if
   not, whatever their name. No other line begins with either word.
 - There's never a report on no customers.
-- No forecast is made for a `date`, an `until` or a cutover that's past its limit.
+- No forecast is made for a `date`, an `until` or a `--cutover` that's past its limit. A
+  `Can move from` date has no limit.
 
 Those proofs stop at the end of the forecast. They take Python's answers as they come, and its copy
-of an account as a true one. They don't show that the rows which were read are those in the files.
+of an account as a true one. They don't show that the rows which were read are those in the files,
+or that each customer's rows are in date order, which the rules about "before" and "later" rely on.
 
 Checked on every call:
 - A short month never permanently shifts a billing day. Each date from Python's calendar has to be
@@ -189,8 +194,7 @@ Only tested:
   each change or end of a pause. Both are compared with a day-by-day model.
 - That a valid log gets its verdicts, and doesn't stop the run, and that a date past its limit
   does stop it.
-- That a customer's rows are refused if they're out of date order. The proofs rely on this to know
-  that an upgrade came later than a downgrade.
+- That a customer's rows are refused if they're out of date order.
 - The Python, reading the options and the files, and the report's text apart from its `move` and
   `hold` lines.
 
