@@ -152,7 +152,7 @@ they accept:
 Proved of each verdict that's given, whatever Python answers:
 - A customer who signed up before the cutover is handed over after their last invoice dated before
   it, and compared from there. Only the rows dated before that invoice go to the older module alone.
-  Anyone else is compared from their signup.
+  Anyone else is compared from their signup. The next two rules count from that start.
 - A customer is cleared only if both sides got all of their operations in order, renewed at least 12
   times after the cutover and the last date that their rows name, and agreed on every part of every
   invoice.
