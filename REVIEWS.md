@@ -43,3 +43,58 @@ Each of these follows a rule as it's written, but could hurt. Prices are those i
    this, but without a cutover the report doesn't say which `move` lines it applies to.
 6. **A repeated option hides a bad value.** `--grace-days 99 --grace-days 3` runs with 3, and
    `--cutover` does likewise. The report doesn't say which grace days it used.
+
+## 2027-01-08, a second review, at 1913655
+
+**No bug found.** This one looked where the review above didn't.
+
+### Tried on the built program
+- 1,600 random customers in 179 runs, with and without grace days. They had free plans, plans of one
+  price, and prices from 0.01 to 999,999,999.99. They signed up in the years 1, 1899, 1969, 1999, 2027
+  and 2099. These checks compare runs with each other, and not with a model:
+  - The cutover was set to each billing date of their first year and the day after, up to its limit.
+    For all 6,433 holds, the cutovers that said `move` were just those from the `Can move from` date on.
+  - A cutover on the signup's day gave the same entries as no cutover, apart from `Can move from`.
+  - Mixing different customers' rows changed nothing in an entry but its line numbers.
+  - Without `--grace-days`, the reports were byte for byte those of a build from before that option
+    (fc64f1c). With neither option, they were also those of one from before `--cutover` (bced4c7).
+- Values that go to Python and back: the most cents and users that fit in 64 bits, sums that don't
+  fit, a name of 2 MB, and names with joiners, emoji, noncharacters and `%s`.
+- An empty environment, odd Python and locale settings, closed standard streams, a link to the
+  program, a missing main.foreign, and a stray calendar.py or decimal.py in the working folder.
+- Eight runs at once, the log emptied during a run, and Python stopped for 70 s. Each gave the whole
+  report. Killing Python gave no report and exit 101. Killing the command left no Python running.
+- 10,000 and 40,000 rows on one day took 5 s and 17 s. 3,600 daily rows under a ten-year `until` took
+  7 s, a gap from the year 1 to 2099 took 2 s, and 200,000 plans took 1 s. 2,000 customers took 1 s
+  with a cutover in 2027, and 23 s with one in 2072.
+
+### For the owner to decide
+These are in addition to the six above, and also follow the rules as written. Each of 7 to 11 starts
+afresh, with 8 users subscribed to team on 2026-04-01, at the prices in sample/plans.csv.
+
+7. **Waiting for `Can move from` can cost a customer their upgrade.** On 04-02 they schedule a
+   downgrade to basic for 10-01, and on 06-16 they upgrade to business, as the sample's cask does.
+   `--cutover 2026-07-15` holds them, with `Can move from 2026-10-02`. That cutover says `move`, and
+   hands them over on basic, at 72.00 a month for business's 496.00. The older module's fault has
+   taken effect by then, so the lost upgrade stays lost, and no line mentions it. Moving them while
+   they were held would have kept it. Should such a hold, or such a `move`, say so?
+8. **The lines under `move` can be out of date on the cutover day.** They pause on 04-11, and on 06-05
+   they resume and add 20 users. `--cutover 2026-06-15` says `move`, `8 users` and
+   `Keeps line 3: paused on 2026-04-11`. That's true of the handover on 06-01, but on 06-15 they're
+   active with 28 users. Someone who sets up the account from these lines would pause it. Should the
+   report say that there are rows after the handover?
+9. **The credit that's handed over is worked out at today's prices.** They pause on 04-11.
+   `--cutover 2026-06-15` gives `credit 160.00`. If team has since gone up to 36.00 in the price list,
+   the same log gives `credit 192.00`. The price list has no dates, and nothing is checked against
+   the invoices that were really sent. Have prices ever changed?
+10. **A year that's mistyped into the past is accepted.** Write the `until` in 7 as 2025-10-01, which
+    is before the signup. It's taken as the next renewal, and a run with no options goes from `hold` to
+    `move` and exit 0. A pause with that `until` is refused. A signup dated 0026-04-01 passes too, and
+    `--cutover 2026-07-15` hands it over after invoice `a-2026-24004`.
+11. **A sound downgrade can stop a cutover's run, with a puzzling reason.** The customer in 7
+    downgrades to team on 11-05. `--cutover 2026-07-15` reports on nobody, and says "line 5: a downgrade
+    needs a plan that costs less than the current one". You asked for the refusal. But the log shows
+    them on business, and the message doesn't say that the older module has them on basic.
+12. **An invisible direction mark in a name stops the run.** A customer or plan whose name has U+200E
+    or U+200F, as pasted Hebrew or Arabic may, gets "can't be blank or have control characters" and
+    exit 2. Neither README.md nor NOTES.md says which names are refused.
