@@ -618,3 +618,64 @@ test "grace days have to be a whole number from 1 to 14" with scenarios {
     }
   })
 }
+
+test "a day's pause after a free upgrade lowers the invoice" with scenarios {
+  rows = """
+    2026-04-01,acme,subscribe,basic,100,
+    2026-04-17,acme,upgrade,business,,
+    2026-04-18,acme,pause,,,2026-04-19
+    """
+  expected = """
+    0 of 1 customer can be moved over.
+
+    hold acme
+      Invoice acme-2026-0002 of 2026-05-01 is the first to differ.
+      Foreseen 14 days ahead, after line 3: upgraded to business on 2026-04-17.
+      Changed after line 4: paused on 2026-04-18.
+                       old      new
+      part period  5373.33   360.00
+      credit used  3106.66   390.00
+      due          8466.67  6170.00
+    """
+  with_tool(() => {
+    expect run_with("--grace-days 14", rows) == holding(expected)
+  })
+}
+
+test "a pause credits what was charged, and users added in it on a grace day stay free"
+    with scenarios {
+  rows = """
+    2026-04-01,acme,subscribe,basic,10,
+    2026-04-28,acme,upgrade,business,,
+    2026-04-29,acme,pause,,,
+    2026-04-01,bolt,subscribe,basic,10,
+    2026-04-11,bolt,pause,,,
+    2026-04-21,bolt,upgrade,team,,
+    2026-04-28,bolt,add_users,,5,
+    2026-04-29,bolt,resume,,,
+    """
+  expected = """
+    0 of 2 customers can be moved over.
+
+    hold acme
+      Invoice acme-2026-0002 of 2026-05-01 is the first to differ.
+      Foreseen 3 days ahead, after line 3: upgraded to business on 2026-04-28.
+      Changed after line 4: paused on 2026-04-29.
+                     old   new
+      part period  62.00  0.00
+      credit used  50.33  0.00
+      credit left   0.00  6.00
+      due          11.67  0.00
+
+    hold bolt
+      Invoice bolt-2026-0002 of 2026-05-01 is the first to differ.
+      Foreseen 10 days ahead, after line 7: upgraded to team on 2026-04-21.
+      Changed after line 8: added 5 users on 2026-04-28.
+      Changed after line 9: resumed on 2026-04-29.
+                      old     new
+      part period  175.00   20.00
+      credit used  120.00   60.00
+      due          505.00  410.00
+    """
+  with_tool(() => { expect run_with("--grace-days 3", rows) == holding(expected) })
+}
