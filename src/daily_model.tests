@@ -37,8 +37,10 @@ fn Model.billing_date(self, months: Int) -> Date {
 
 fn Model.is_paused(self) -> Bool { @today < @service_from }
 
+fn Model.list_parts(self) -> Int { @tier * @cents_per_tier * @users * parts_per_cent }
+
 fn Model.monthly_parts(self) -> Int {
-  if @is_paused() { 0 } else { @tier * @cents_per_tier * @users * parts_per_cent }
+  if @is_paused() { 0 } else { @list_parts() }
 }
 
 fn Model.is_grace_day(self) -> Bool {
@@ -49,7 +51,7 @@ fn Model.is_grace_day(self) -> Bool {
 fn Model.finish_day(edit self) -> Bool {
   next_billing_date = @billing_date(@months + 1)
   days = time.days_between(@billing_date(@months), next_billing_date)
-  @parts_served += (@monthly_parts() - @free_parts) / days
+  if not @is_paused() { @parts_served += (@list_parts() - @free_parts) / days }
   @today = later(@today, 1)
   if @today < next_billing_date {
     if @today == @service_from { @rate_changes += 1 }
@@ -102,15 +104,12 @@ fn Model.try_change(edit self, step: Step) -> (Change, Bool) {
   }
 }
 
-// The step was allowed, and a month was worth `parts_before` until then.
+// The step was allowed, and a month of service was worth `parts_before` until then.
 fn Model.count_change(edit self, step: Step, parts_before: Int) {
   match step {
     :downgrade(_, _) => {}
-    :upgrade(_) | :add_user if @is_grace_day() => @free_parts += @monthly_parts() - parts_before
-    else => {
-      @free_parts = 0
-      @rate_changes += 1
-    }
+    :upgrade(_) | :add_user if @is_grace_day() => @free_parts += @list_parts() - parts_before
+    else => @rate_changes += 1
   }
 }
 
@@ -151,7 +150,7 @@ fn discrepancies(
         overpaid_before = overpaid
       }
     } else {
-      parts_before = model.monthly_parts()
+      parts_before = model.list_parts()
       (change, is_allowed) = model.try_change(step)
       var was_accepted = true
       account.apply(model.today, change) catch Refusal(_) { was_accepted = false }
@@ -171,7 +170,7 @@ test "customers pay once for each day of service" (start: Days, steps: List<Step
 type ShortWait = Int where 0 <= it <= 4
 
 // These steps come close together, so that several fall in the same grace days.
-test "only what's added on a grace day is free, and only until a pause or the renewal" (
+test "only what's added on a grace day is free, and only until the renewal" (
   start: Days,
   grace_days: GraceDays,
   steps: List<(ShortWait, Step)>,
