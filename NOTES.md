@@ -1,10 +1,7 @@
 # Notes
 
 ## Open questions
-- **What does a pause credit after an upgrade or new users that were free on a grace day?** Taken as
-  a share of what was charged, so at the earlier plan and users. Crediting it "just as without the
-  option" would give back money that was never charged, against rule 2. Its end is charged at the
-  new plan and users, as without the option.
+None.
 
 ## Rules that must always hold
 1. No day of service is billed twice.
@@ -27,6 +24,8 @@
 13. An upgrade or new users on a grace day make no part-period charge and no credit under the new
     rules. Nothing else gets grace, and without `--grace-days` no day is a grace day.
 14. The renewal after them bills the plan and users then in force.
+15. Under the new rules, a period's part-period charges and credits are just what they'd be without
+    its grace-day upgrades and new users.
 
 ## Other rules
 - The older module keeps its three faults: every month counts as 30 days, an upgrade leaves a pending
@@ -42,8 +41,7 @@
 - A mid-period change credits the rest of the period at the old rate and charges it at the new one,
   from the day of the change, unless rule 13 applies. Both reach the next renewal's invoice, and
   there's no invoice between.
-- The end of a pause is charged at the plan and users then in force, even those added on a grace day.
-  A pause that ends on its `until` date does so before that day's rows.
+- A pause that ends on its `until` date does so before that day's rows.
 - Part-period charges and credits are each rounded down to a cent, so pausing and resuming on one day
   can cost a cent.
 - Credit pays later invoices until it's used up. It's never paid out, and never expires.

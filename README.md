@@ -121,7 +121,9 @@ part-period charge and no credit. Earlier charges and credits stand, and the nex
 new plan and users. The older module has no grace days.
 
 Pauses get no grace. A pause is credited as a share of what was charged, which leaves out a change
-that was free. Its end is charged at the plan and users then in force.
+that was free. A change on a grace day stays free until the renewal, even if it comes during a pause.
+So the end of a pause is charged at the plan and users that would be in force without that period's
+grace-day changes.
 
 The option works with or without `--cutover`. A `Can move from` date is for a run with the same grace
 days.
@@ -132,8 +134,8 @@ Proved of the new rules, from the signup or the handover to the invoices, for an
 they accept:
 - No day of service is billed twice. A day is charged for again only after it has been credited.
 - An upgrade or new users on a grace day make no charge and no credit, and nothing else gets grace.
-  The earlier rate, which is never higher, goes on until the renewal or a pause. The days after a
-  pause are charged in full, so pausing can raise an invoice.
+  The earlier plan and users, which never cost more, are what's charged for until the renewal, even
+  after a pause.
 - Apart from that, each day is billed for the plan and users in force on it, and a paused day at a
   rate of 0.
 - A renewal charges the plan's price for each user, or nothing during a pause. A part-period charge
@@ -192,6 +194,8 @@ Only tested:
 - That looking ahead leaves Python's account alone. The compiler ensures it of the new one.
 - Which changes are refused, and that all the rounding on an invoice comes to less than a cent for
   each change or end of a pause. Both are compared with a day-by-day model.
+- That a period's charges and credits come to the same cent without its grace-day changes, and that
+  a pause never raises the total paid, rounding aside. Both are compared with a second account.
 - That a valid log gets its verdicts, and doesn't stop the run, and that a date past its limit
   does stop it.
 - That a customer's rows are refused if they're out of date order.

@@ -18,22 +18,24 @@ pub type Account {
   customer: Text,
   pub readonly grace_days: GraceDays?,
   terms: Terms,
+  charged: Terms,  // These are the terms as they'd be without this period's grace-day changes.
   invoice_count: Size = 0,
   ledger: Ledger,
 }
-  // From the first invoice on, the ledger charges for the current plan and users, unless paused.
-  // It may charge less on a grace day, but never more.
+  // What's charged for is the current plan and users. It may be less on a grace day, never more.
+  claim @charged.status == @terms.status
+    and if @is_grace_day(@ledger.today) {
+      @charged.plan.price <= @terms.plan.price and @charged.users <= @terms.users
+    } else {
+      @charged == @terms
+    }
+  // From the first invoice on, that's what the ledger charges for, unless paused.
   claim if @invoice_count == 0 {
     @ledger.rate() is none and @terms.status is :active
   } else if @terms.status is :paused(_) {
     @ledger.rate() is none
   } else {
-    @ledger.rate() is some(rate)
-      and if @is_grace_day(@ledger.today) {
-        rate.units <= @terms.plan.price.units * @terms.users
-      } else {
-        rate.units == @terms.plan.price.units * @terms.users
-      }
+    @ledger.rate() is some(rate) and rate.units == @charged.plan.price.units * @charged.users
   }
   // An account keeps one ledger for life, so the ledger's rules cover all that it has been billed.
   claim every method { @ledger.continues(old @ledger) }
@@ -41,14 +43,13 @@ pub type Account {
   claim every method except [renew] {
     @ledger.invoices == old @ledger.invoices and @next_billing_date() == old @next_billing_date()
   }
-  // Each day ends up billed at the rate of the terms in force on it, less what grace has waived,
-  // and then stays that way.
+  // Each day ends up billed at the rate of the terms charged for on it, and then stays that way.
   claim every method {
     every day: Date {
       if day < old @ledger.today {
         @ledger.rate_on(day) == (old @ledger).rate_on(day)
       } else if day < @ledger.today {
-        @ledger.rate_on(day) == (old @terms).rate_on(day) - old @waived()
+        @ledger.rate_on(day) == (old @charged).rate_on(day)
       }
     }
   }
@@ -57,11 +58,6 @@ pub type Account {
 
 spec fn Account.is_grace_day(self, day: Date) -> Bool {
   @grace_days is some(count) and 1 <= time.days_between(day, @ledger.period.end) <= count
-}
-
-// How much of the terms' monthly rate isn't being charged, in cents.
-spec fn Account.waived(self) -> Int {
-  if @ledger.rate() is some(rate) { @terms.plan.price.units * @terms.users - rate.units } else { 0 }
 }
 
 spec fn Terms.is_paused_on(self, day: Date) -> Bool {
@@ -85,10 +81,12 @@ pub fn Account.open(signup: Signup, grace_days: GraceDays? = none) -> Account {
     result.terms == Terms { plan: signup.plan, users: signup.users, status: :active, pending: none }
   }
 
+  terms = Terms { plan: signup.plan, users: signup.users }
   Account {
     customer: signup.customer,
     grace_days,
-    terms: Terms { plan: signup.plan, users: signup.users },
+    terms,
+    charged: terms,
     ledger: Ledger.new(Period.first(signup.date)),
   }
 }
@@ -116,7 +114,9 @@ pub fn Account.take_over(
       and result.ledger.invoices.is_empty()
   }
 
-  claim if succeeds { result.grace_days == grace_days and result.waived() == 0 }
+  claim if succeeds {
+    result.grace_days == grace_days and result.charged == result.terms
+  }
 
   // The billing day and the numbering carry on.
   claim if succeeds {
@@ -165,6 +165,7 @@ pub fn Account.take_over(
     customer,
     grace_days,
     terms,
+    charged: terms,
     invoice_count: handover.invoice_count,
     ledger: Ledger.take_over(handover.period, rate, invoice.totals.credit_left),
   }
@@ -209,11 +210,15 @@ pub fn Account.apply(edit self, date: Date, change: Change) {
     }
   }
 
-  // The new terms are billed from the day of the change, and in full unless it gets grace.
+  // An upgrade or new users are billed from their own day, unless they get grace. Nothing else
+  // changes the plan and users that are charged for, so what was free stays free after a pause.
   spec has_grace = change is :upgrade(_) | :add_users(_) and (old self).is_grace_day(date)
   claim if succeeds and change is not :downgrade(_) { @ledger.today == date }
-  claim if succeeds and change is not :downgrade(_) and not has_grace { @waived() == 0 }
-  claim if fails or change is :downgrade(_) { @waived() == old @waived() }
+  claim if succeeds and change is :upgrade(_) | :add_users(_) and not has_grace {
+    @charged == @terms
+  } else {
+    @charged.plan == old @charged.plan and @charged.users == old @charged.users
+  }
 
   // An upgrade or new users on a grace day make no charge and no credit. A pause that had run out
   // by then is still charged from its own end.
@@ -228,15 +233,15 @@ pub fn Account.apply(edit self, date: Date, change: Change) {
   if @terms.pause_end() is some(until) and until <= date { @resume(until) }
   if @terms.refusal(date, change) is some(reason) { fail reason }
 
-  // A downgrade leaves the rate as it is until a renewal.
   terms = @terms.after(change)
-  if change is not :downgrade(_) {
-    rate = terms.rate()  // One that's too large is refused even on a grace day.
-    if @gets_grace(date, change) {
-      @ledger.keep_rate(date)
-    } else {
-      @ledger.change_rate(date, rate)
-    }
+  _ = terms.rate()  // One that's too large is refused, even if it isn't charged yet.
+  if @gets_grace(date, change) {
+    @ledger.keep_rate(date)
+  } else {
+    // A downgrade leaves the rate as it is until a renewal.
+    charged = @charged.after(change)
+    if change is not :downgrade(_) { @ledger.change_rate(date, charged.rate()) }
+    @charged = charged
   }
 
   @terms = terms
@@ -261,7 +266,7 @@ pub fn Account.renew(edit self) -> Invoice {
 
   claim if succeeds { result.totals.renewal.units == @terms.rate_on(result.date) }
   claim if succeeds { result.users == @terms.users == old @terms.users }
-  claim if succeeds { @waived() == 0 }
+  claim if succeeds { @charged == @terms }
   claim every day: Date {
     if succeeds and day >= result.date {
       @terms.is_paused_on(day) == (old @terms).is_paused_on(day)
@@ -292,6 +297,7 @@ pub fn Account.renew(edit self) -> Invoice {
   terms = @terms.renewed(date)
   totals = @ledger.invoice(period, terms.rate())
   @terms = terms
+  @charged = terms
   @invoice_count += 1
   number = Legacy.invoice_number(@customer, date, @invoice_count)
   Invoice { number, date, plan: @terms.plan.name, users: @terms.users, totals }
@@ -300,9 +306,10 @@ pub fn Account.renew(edit self) -> Invoice {
 fn Account.resume(edit self, date: Date) {
   proved require @terms.pause_end() == date
 
-  terms = @terms.after(:resume)
-  @ledger.change_rate(date, terms.rate())
-  @terms = terms
+  charged = @charged.after(:resume)
+  @ledger.change_rate(date, charged.rate())
+  @charged = charged
+  @terms = @terms.after(:resume)
 }
 
 fn Terms.refusal(self, date: Date, change: Change) -> Refusal? {

@@ -81,12 +81,12 @@ test "the grace days are the last ones before a billing date, which isn't one it
   expect "{totals.part_period}" == part_period and "{totals.credit_used}" == credit_used
 }
 
-test "a pause after a free upgrade credits only what was charged, and its end costs the new rate" {
+test "a pause after a free upgrade credits only what was charged, and its end costs the old rate" {
   var account = invoiced_on("2026-04-01", 3)
   account.apply(day("2026-04-28"), :upgrade(business))
   account.apply(day("2026-04-29"), :pause(day("2026-04-30")))
   expect account.renew().totals
-    == Totals { renewal: 62, part_period: 2.06, credit_used: 2, due: 62.06, credit_left: 0 }
+    == Totals { renewal: 62, part_period: 1, credit_used: 2, due: 61, credit_left: 0 }
 }
 
 test "a pause that runs out on a grace day is charged without that day's new users" {
@@ -95,6 +95,15 @@ test "a pause that runs out on a grace day is charged without that day's new use
   account.apply(day("2026-04-29"), :add_users(1))
   expect account.renew().totals
     == Totals { renewal: 60, part_period: 2, credit_used: 10, due: 52, credit_left: 0 }
+}
+
+test "a pause that ends after the renewal is charged for what was free before it" {
+  var account = invoiced_on("2026-03-01", 3)
+  account.apply(day("2026-03-29"), :pause(day("2026-04-29")))
+  account.apply(day("2026-03-30"), :add_users(1))
+  _ = account.renew()
+  account.apply(day("2026-04-28"), :upgrade(business))
+  expect account.renew().totals.part_period == 4
 }
 
 test "a grace day has the same refusals" {

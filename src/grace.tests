@@ -81,7 +81,7 @@ test "a customer who pauses never pays more than one who doesn't" (
   periods: List<List<(Wait, Step)>>,
 ) {
   var account = invoiced(start, round_cents, grace_days)
-  var twin = copy account
+  var twin = copy account, cents_saved = 0
   for steps in periods {
     for (date, step) in dated(steps, account.next_billing_date(), grace_days) {
       change = step.change(date, round_cents)
@@ -89,6 +89,8 @@ test "a customer who pauses never pays more than one who doesn't" (
       if step is not :pause(_) | :resume { twin.apply(date, change) }
     }
 
-    expect account.renew().totals.due <= twin.renew().totals.due
+    // A pause that's on at a renewal puts off that month's charge, so one invoice can be higher.
+    cents_saved += (twin.renew().totals.due - account.renew().totals.due).units
+    expect cents_saved >= 0
   }
 }

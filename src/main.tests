@@ -569,9 +569,9 @@ test "pauses get no grace" with scenarios {
       Foreseen 4 days ahead, after line 8: added 1 user on 2026-04-27.
       Changed after line 11: resumed on 2026-04-29.
                      old    new
-      part period  18.00   6.00
+      part period  18.00   4.00
       credit used  48.00  40.00
-      due          60.00  56.00
+      due          60.00  54.00
     """
   with_tool(() => { expect run_with("--grace-days 5", rows) == holding(expected) })
 }
