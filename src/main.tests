@@ -679,3 +679,30 @@ test "a pause credits what was charged, and users added in it on a grace day sta
     """
   with_tool(() => { expect run_with("--grace-days 3", rows) == holding(expected) })
 }
+
+test "the rows between a handover and the cutover are listed" with scenarios {
+  rows = """
+    2026-04-01,acme,subscribe,team,8,
+    2026-04-11,acme,pause,,,
+    2026-06-05,acme,resume,,,
+    2026-06-05,acme,add_users,,20,
+    2026-04-01,bolt,subscribe,team,2,
+    2026-06-01,bolt,add_users,,1,
+    2026-06-14,bolt,downgrade,basic,,2026-06-14
+    2026-06-15,bolt,add_users,,4,
+    """
+  expected = """
+    2 of 2 customers can be moved over on 2026-06-15.
+
+    move acme
+      Handed over after acme-2026-0003: team, 8 users, credit 160.00.
+      Keeps line 3: paused on 2026-04-11.
+      Then line 4: resumed on 2026-06-05.
+      Then line 5: added 20 users on 2026-06-05.
+    move bolt
+      Handed over after bolt-2026-0003: team, 2 users, credit 0.00.
+      Then line 7: added 1 user on 2026-06-01.
+      Then line 8: scheduled a downgrade to basic on 2026-06-14.
+    """
+  with_tool(() => { expect run_at("2026-06-15", rows) == clearing(expected) })
+}
