@@ -8,6 +8,7 @@ import ./handovers { Handover }
 import ./judging { Verdict, judge }
 import ./legacy { OldAccount }
 import ./periods { Period }
+import ./report
 import ./samples { basic, business, day, later, team }
 
 type PlainRun {
@@ -322,4 +323,28 @@ test "with grace days, the verdicts and their dates are what plain runs show" (
   older_log = older_log_of(signup_date, steps)
   cutover = later(signup_date, offset)
   expect judge(older_log, cutover, grace_days) == plain_verdict(older_log, cutover, grace_days)
+}
+
+// The log's line numbers that the report cites after any of these words, in the report's order.
+fn cited_lines(log: History, cutover: Date, verbs: [Str]) -> List<Int> {
+  report.text([judge(log, cutover)], cutover).lines().filter_map(line => {
+    [verb, "line", number, ..] = line.words().list() else return none
+    if verbs.has(verb) { number.trim_suffix(":").to_int() } else { none }
+  })
+}
+
+test "each row before the cutover has either reached an invoice by then, or gets one Then line" (
+  month: Month,
+  billing_day: BillingDay,
+  steps: List<(Wait, Step)>,
+  row: u8,
+  offset: Offset,
+) {
+  log = older_log_of(billing_day.in_month(month), steps)
+  nearby = log.operations.get(Int(row) % (log.operations.size + 1))?.date else log.signup.date
+  for cutover in [nearby, later(nearby, 1), later(nearby, offset)] {
+    uninvoiced = log.operations[PlainRun(log, cutover).earlier_count..]
+    expect cited_lines(log, cutover, ["Then"])
+      == uninvoiced.filter(operation => operation.date < cutover).map(operation => operation.line)
+  }
 }
