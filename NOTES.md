@@ -26,6 +26,8 @@ None.
 14. The renewal after them bills the plan and users then in force.
 15. Under the new rules, a period's part-period charges and credits are just what they'd be without
     its grace-day upgrades and new users.
+16. Every row between a handover and the cutover is listed exactly once, on a `Then` line. A
+    `Foreseen` or `Changed` line may cite it too.
 
 ## Other rules
 - The older module keeps its three faults: every month counts as 30 days, an upgrade leaves a pending

@@ -106,6 +106,11 @@ The last line gives the earliest cutover at which the same log lists that custom
 Every row counts toward it, so a change that the older module refuses stops the run, even if its
 customer is already held. The date can be after 2099-12-31, and `--cutover` still refuses it then.
 
+The `Handed over`, `Keeps` and `Drops` lines describe the handover. After them comes a line for each
+later row that's dated before the cutover. A row dated on the cutover gets none.
+
+      Then line 4: resumed on 2026-06-05.
+
 A distant cutover is slow, since each customer is billed for every month up to it.
 
 ## Grace days
@@ -160,6 +165,8 @@ Proved of each verdict that's given, whatever Python answers:
   invoice.
 - A customer is held only for an invoice that differs between the two sides, and it's the first of
   those compared that does.
+- The rows that are picked for `Then` lines are just those between the handover and the cutover, each
+  once and in the log's order. Printing them is only tested.
 - With a cutover, every hold has a `Can move from` date, and a cutover on that date meets the rule
   for being cleared. That no earlier one does is only tested.
 - A verdict and its `Can move from` date both use the grace days that were asked for.

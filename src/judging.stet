@@ -1,7 +1,7 @@
 // Decides where a customer's comparison starts: at their signup, or at the handover for a cutover.
 import time { Date }
 import ./accounts { Account, GraceDays }
-import ./billing { History }
+import ./billing { History, Operation }
 import ./comparison { Difference, Stopped }
 import ./handovers { Baseline, Handover }
 import ./pairs { Pair }
@@ -10,6 +10,7 @@ import ./runs
 pub data Verdict {
   customer: Text,
   handover: Handover? = none,
+  interim: List<Operation> = [],  // These rows come after the handover, and before the cutover.
   difference: Difference?,
   can_move_from: Date? = none,  // Only a hold at a cutover has one.
 }
@@ -26,6 +27,7 @@ spec fn Verdict.is_borne_out(
   any Pair.renew(pair) returned _ {
     pair.run.start.suits(history, cutover, grace_days)
       and pair.run.start.handover == @handover
+      and pair.run.start.is_followed_by(@interim, history, cutover)
       and comparison.bears_out(pair.run, history, cutover else history.signup.date, @difference)
   }
 }
@@ -142,7 +144,14 @@ fn try_cutover(
   pair = Pair.take_over(baseline, handover, grace_days)
   horizon = max(baseline.horizon, cutover)
   difference = comparison.replay(history, pair, baseline.operation_count, horizon, edit line)
-  Verdict { customer: signup.customer, handover, difference }
+  interim = rows_before(cutover, history.operations[baseline.operation_count..])
+  Verdict { customer: signup.customer, handover, interim, difference }
+}
+
+// This stops at the first later row, since reading on for each try would take quadratic time.
+fn rows_before(date: Date, rows: [Operation]) -> List<Operation> {
+  count = rows.find_where(row => row.date >= date) else rows.size
+  rows[..count]
 }
 
 // Runs the older module up to its last invoice before the cutover, and no row further.

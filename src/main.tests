@@ -308,6 +308,7 @@ test "a row before the cutover counts if its invoice does" with scenarios {
 
     hold bolt
       Handed over after bolt-2026-0002: team, 1 user, credit 0.00.
+      Then line 5: added 1 user on 2026-05-25.
       Invoice bolt-2026-0003 of 2026-06-15 is the first to differ.
       Foreseen 21 days ahead, after line 5: added 1 user on 2026-05-25.
                      old    new
@@ -592,6 +593,7 @@ test "grace days work with a cutover" with scenarios {
 
     hold bolt
       Handed over after bolt-2026-0003: team, 2 users, credit 0.00.
+      Then line 5: added 1 user on 2026-06-28.
       Invoice bolt-2026-0004 of 2026-07-01 is the first to differ.
       Foreseen 3 days ahead, after line 5: added 1 user on 2026-06-28.
                      old    new

@@ -276,11 +276,16 @@ fn plain_earliest_move(log: History, grace_days: GraceDays?) -> Date {
   cutover
 }
 
+fn plain_interim(log: History, cutover: Date) -> List<Operation> {
+  log.operations[PlainRun(log, cutover).earlier_count..].filter(row => row.date < cutover)
+}
+
 fn plain_verdict(log: History, cutover: Date, grace_days: GraceDays? = none) -> Verdict {
   difference = plain_difference(log, cutover, grace_days)
   Verdict {
     customer: "acme",
     handover: PlainRun(log, cutover).handover,
+    interim: plain_interim(log, cutover),
     difference,
     can_move_from: difference.map(_ => plain_earliest_move(log, grace_days)),
   }
@@ -343,8 +348,7 @@ test "each row before the cutover has either reached an invoice by then, or gets
   log = older_log_of(billing_day.in_month(month), steps)
   nearby = log.operations.get(Int(row) % (log.operations.size + 1))?.date else log.signup.date
   for cutover in [nearby, later(nearby, 1), later(nearby, offset)] {
-    uninvoiced = log.operations[PlainRun(log, cutover).earlier_count..]
     expect cited_lines(log, cutover, ["Then"])
-      == uninvoiced.filter(operation => operation.date < cutover).map(operation => operation.line)
+      == plain_interim(log, cutover).map(operation => operation.line)
   }
 }

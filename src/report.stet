@@ -104,6 +104,7 @@ proof fn one_more_line(heading: [u8], report: [u8], line: [u8]) {
 fn details(verdict: Verdict) -> Text {
   var lines = ""
   if verdict.handover is some(handover) { lines.add(taken_over(handover)) }
+  for operation in verdict.interim { lines.add("Then {cite(operation)}.\n") }
   if verdict.difference is some(difference) {
     lines.add(explanation(difference, if verdict.handover is none { "signup" } else { "handover" }))
   }

@@ -28,6 +28,20 @@ pub spec fn Start.suits(self, history: History, cutover: Date?, grace_days: Grac
   }
 }
 
+// These are just the operations between the handover and the cutover, in the log's order.
+pub spec fn Start.is_followed_by(
+  self,
+  interim: [Operation],
+  history: History,
+  cutover: Date?,
+) -> Bool {
+  if @handover is not none and cutover is some(date) {
+    is_all_before(@earlier + interim, history, date)
+  } else {
+    interim.is_empty()
+  }
+}
+
 // These are the history's operations, up to its first one that's dated on or after `date`.
 pub spec fn is_all_before(operations: [Operation], history: History, date: Date) -> Bool {
   operations.is_prefix_of(history.operations)
