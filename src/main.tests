@@ -708,3 +708,41 @@ test "the rows between a handover and the cutover are listed" with scenarios {
     """
   with_tool(() => { expect run_at("2026-06-15", rows) == clearing(expected) })
 }
+
+// echo's plan has changed again since, and fern's second downgrade replaced the first.
+test "an upgrade that the older module undid is named at the handover" with scenarios {
+  rows = """
+    2026-04-01,cask,subscribe,team,8,
+    2026-04-02,cask,downgrade,basic,,2026-10-01
+    2026-06-16,cask,upgrade,business,,
+    2026-04-01,dune,subscribe,team,1,
+    2026-04-02,dune,downgrade,basic,,
+    2026-04-16,dune,upgrade,business,,
+    2026-09-16,dune,pause,,,
+    2026-04-01,echo,subscribe,team,1,
+    2026-04-02,echo,downgrade,basic,,
+    2026-04-16,echo,upgrade,business,,
+    2026-06-16,echo,upgrade,team,,
+    2026-07-10,echo,downgrade,basic,,
+    2026-04-01,fern,subscribe,team,1,
+    2026-04-02,fern,downgrade,basic,,
+    2026-04-16,fern,upgrade,business,,
+    2026-04-20,fern,downgrade,basic,,
+    """
+  expected = """
+    4 of 4 customers can be moved over on 2026-10-02.
+
+    move cask
+      Handed over after cask-2026-0007: basic, 8 users, credit 0.00.
+      Lost line 4: upgraded to business on 2026-06-16.
+    move dune
+      Handed over after dune-2026-0007: basic, 1 user, credit 4.50.
+      Lost line 7: upgraded to business on 2026-04-16.
+      Keeps line 8: paused on 2026-09-16.
+    move echo
+      Handed over after echo-2026-0007: basic, 1 user, credit 0.00.
+    move fern
+      Handed over after fern-2026-0007: basic, 1 user, credit 0.00.
+    """
+  with_tool(() => { expect run_at("2026-10-02", rows) == clearing(expected) })
+}
