@@ -72,6 +72,31 @@ fn plain_handover(
   Handover { invoice, invoice_count, period, plan, pause, downgrade, drops_downgrade }
 }
 
+// The renewal at which the older module carries out this row, if it's a downgrade that isn't
+// replaced first.
+fn carried_out_on(row: Operation, log: History) -> Date? {
+  :downgrade(downgrade) = row.change else return none
+  earliest = max(later(row.date, 1), downgrade.not_before)
+  billing_day = log.signup.date.day
+  months = if earliest.with_day(billing_day) < earliest { 1 } else { 0 }
+  due = (earliest.plus_months(months) else panic("a nearby date")).with_day(billing_day)
+  next = log.operations.first_where(other => other.change is :downgrade(_) and other.line > row.line)
+  if next is some(replacement) and replacement.date < due { none } else { due }
+}
+
+// The last upgrade is lost if it was made while the last downgrade to be carried out was pending.
+pub fn plain_lost_upgrade(log: History, invoice_date: Date) -> Operation? {
+  rows = log.operations.filter(row => row.date < invoice_date)
+  upgrade = try rows.last_where(row => row.change is :upgrade(_))
+  for row in reverse rows {
+    if carried_out_on(row, log) is some(due) and due <= invoice_date {
+      return if row.line < upgrade.line and upgrade.date < due { upgrade } else { none }
+    }
+  }
+
+  none
+}
+
 fn PlainRun.billing_date(self) -> Date {
   @signup.date.plus_months(@months) else panic("a nearby date")
 }
@@ -331,7 +356,7 @@ test "with grace days, the verdicts and their dates are what plain runs show" (
 }
 
 // The log's line numbers that the report cites after any of these words, in the report's order.
-fn cited_lines(log: History, cutover: Date, verbs: [Str]) -> List<Int> {
+pub fn cited_lines(log: History, cutover: Date, verbs: [Str]) -> List<Int> {
   report.text([judge(log, cutover)], cutover).lines().filter_map(line => {
     [verb, "line", number, ..] = line.words().list() else return none
     if verbs.has(verb) { number.trim_suffix(":").to_int() } else { none }
