@@ -28,6 +28,8 @@ None.
     its grace-day upgrades and new users.
 16. Every row between a handover and the cutover is listed exactly once, on a `Then` line. A
     `Foreseen` or `Changed` line may cite it too.
+17. A `Lost` line appears exactly when the plan that's handed over comes from a downgrade that an
+    upgrade should have canceled.
 
 ## Other rules
 - The older module keeps its three faults: every month counts as 30 days, an upgrade leaves a pending
@@ -60,6 +62,8 @@ None.
   module, and it doesn't matter if a held customer's later row wouldn't suit the new rules' plan.
 - A row dated on the day of the handover's invoice comes after the handover. A pause that ends on
   that day, or a downgrade that takes effect on it, gets no `Keeps` or `Drops` line.
+- A `Lost` line stays while a newer downgrade is only pending, and also if the customer upgrades
+  again after the handover.
 - The month that the handover's invoice charged for isn't charged again. A change during it is
   credited by the new rules, as a share of that charge.
 - The `Foreseen` line names the row since which that invoice has differed in every forecast, even if

@@ -106,8 +106,14 @@ The last line gives the earliest cutover at which the same log lists that custom
 Every row counts toward it, so a change that the older module refuses stops the run, even if its
 customer is already held. The date can be after 2099-12-31, and `--cutover` still refuses it then.
 
-The `Handed over`, `Keeps` and `Drops` lines describe the handover. After them comes a line for each
-later row that's dated before the cutover. A row dated on the cutover gets none.
+By 2026-10-02, the older module has carried out cask's downgrade, which their upgrade should have
+canceled. That plan and the verdict stand, but a line names the last upgrade made while the
+downgrade was pending. It appears until a later upgrade or downgrade has changed the plan.
+
+      Lost line 12: upgraded to business on 2026-06-16.
+
+The `Handed over`, `Keeps`, `Drops` and `Lost` lines describe the handover. After them comes a line
+for each later row that's dated before the cutover, but not on it. All go in the log's order.
 
       Then line 4: resumed on 2026-06-05.
 
@@ -167,6 +173,8 @@ Proved of each verdict that's given, whatever Python answers:
   those compared that does.
 - The rows that are picked for `Then` lines are just those between the handover and the cutover, each
   once and in the log's order. Printing them is only tested.
+- If a customer's last choice of plan before a handover was an upgrade, they're handed over on that
+  plan, or else that row is picked for the `Lost` line. No row but their last upgrade by then ever is.
 - With a cutover, every hold has a `Can move from` date, and a cutover on that date meets the rule
   for being cleared. That no earlier one does is only tested.
 - A verdict and its `Can move from` date both use the grace days that were asked for.
@@ -196,6 +204,8 @@ Only tested:
   day.
 - That no cutover before the `Can move from` date clears the customer, and that what Python has at a
   handover is what the log says. Plain runs try each handover from the signup on.
+- That a `Lost` line appears exactly when it should. It's compared with a model that goes by the
+  log's dates.
 - That time grows only in proportion to a history. 25,000 monthly rows take about 13 seconds, when
   most of their invoices differ.
 - That looking ahead leaves Python's account alone. The compiler ensures it of the new one.

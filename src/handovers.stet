@@ -17,6 +17,9 @@ pub data Handover {
   pause: Operation?,      // This row began a pause that's still on.
   downgrade: Operation?,  // This row scheduled the downgrade that the older module has pending.
   drops_downgrade: Bool,  // An upgrade came after it.
+
+  // The plan was set by a downgrade that this upgrade should have canceled.
+  lost_upgrade: Operation?,
 }
 
 pub type Baseline {
@@ -25,6 +28,7 @@ pub type Baseline {
   pub readonly invoice: Invoice,  // This is the latest one, and it opened `period`.
   pub readonly period: Period,
   invoice_count: InvoiceCount = 1,
+  plan_name: Text,  // This is the invoice's plan, or that of an upgrade since.
   pub readonly operations: ProofOnly<List<Operation>> = proof_only([]),
 
   // These sum up the operations, so that a handover never has to look back through them.
@@ -32,13 +36,19 @@ pub type Baseline {
   pub readonly horizon: Date,
   latest_pause: Operation? = none,
   latest_downgrade: Operation? = none,
-  is_upgraded_since: Bool = false,
+  // This is the latest upgrade, unless a downgrade came after it.
+  upgrade_since: Operation? = none,
+  lost_upgrade: Operation? = none,
 }
   claim @invoice.date == @period.start and @period.billing_day == @signup.date.day
   claim @operation_count == @operations.size and runs.is_all_over_by(@operations, @horizon)
   claim @latest_pause == last_pause(@operations)
   claim @latest_downgrade == last_downgrade(@operations)
-  claim @is_upgraded_since == upgrade_came_last(@operations)
+  claim @upgrade_since
+    == if upgrade_came_last(@operations) { last_upgrade(@operations) } else { none }
+  claim @plan_name == @invoice.plan
+    or any operation in @operations { operation.date >= @invoice.date }
+  claim loses_no_upgrade_silently(@operations, @plan_name, @lost_upgrade)
   // Nothing happens to the account that the operations and the invoice count leave out.
   claim every method { OldAccount.open never called and @signup == old @signup }
   claim every method except [apply] { OldAccount.apply never called }
@@ -52,9 +62,27 @@ spec fn last_downgrade(operations: [Operation]) -> Operation? {
   operations.filter(operation => operation.change is :downgrade(_)).last()
 }
 
+spec fn last_upgrade(operations: [Operation]) -> Operation? {
+  operations.filter(operation => operation.change is :upgrade(_)).last()
+}
+
 spec fn upgrade_came_last(operations: [Operation]) -> Bool {
   plan_changes = operations.filter(operation => operation.change is :upgrade(_) | :downgrade(_))
   plan_changes.last() is some(operation) and operation.change is :upgrade(_)
+}
+
+// A customer whose last choice of plan was an upgrade has that plan, or else it's named as lost.
+// No row but their last upgrade ever is.
+spec fn loses_no_upgrade_silently(
+  operations: [Operation],
+  plan_name: Str,
+  lost: Operation?,
+) -> Bool {
+  if lost is none and upgrade_came_last(operations) {
+    last_upgrade(operations)?.change is some(:upgrade(plan)) and plan.name == plan_name
+  } else {
+    lost is none or lost == last_upgrade(operations)
+  }
 }
 
 // Issues the invoice for the day of the signup.
@@ -73,7 +101,8 @@ pub fn Baseline.open(signup: Signup) -> Baseline {
     fail WrongBillingDate { after: signup.date, given: invoice.date }
   }
 
-  Baseline { account, signup, invoice, period: Period.first(signup.date), horizon: signup.date }
+  period = Period.first(signup.date)
+  Baseline { account, signup, invoice, period, plan_name: invoice.plan, horizon: signup.date }
 }
 
 pub fn Baseline.apply(edit self, operation: Operation) {
@@ -94,9 +123,13 @@ pub fn Baseline.apply(edit self, operation: Operation) {
     :pause(_) => @latest_pause = operation
     :downgrade(_) => {
       @latest_downgrade = operation
-      @is_upgraded_since = false
+      @upgrade_since = none
     }
-    :upgrade(_) => @is_upgraded_since = true
+    :upgrade(plan) => {
+      @plan_name = plan.name
+      @upgrade_since = operation
+      @lost_upgrade = none
+    }
     :add_users(_) | :resume => {}
   }
 }
@@ -116,6 +149,12 @@ pub fn Baseline.renew(edit self) {
     fail WrongBillingDate { after: @period.start, given: invoice.date }
   }
 
+  // A renewal changes the plan only by carrying out the latest downgrade.
+  if invoice.plan != @plan_name {
+    @plan_name = invoice.plan
+    @lost_upgrade = @upgrade_since
+  }
+
   @period = period
   @invoice = invoice
   @invoice_count += 1
@@ -126,6 +165,7 @@ pub fn Baseline.handover(self) -> Handover {
   proved require every operation in @operations { operation.date < @invoice.date }
   claim result.invoice == @invoice and result.invoice_count == @invoice_count
   claim result.period == @period
+  claim loses_no_upgrade_silently(@operations, result.invoice.plan, result.lost_upgrade)
 
   // The rows are those of what the older module says that it has.
   claim last OldAccount.standing returned has
@@ -142,7 +182,8 @@ pub fn Baseline.handover(self) -> Handover {
     plan: standing.plan,
     pause: if standing.is_paused { @latest_pause } else { none },
     downgrade: if standing.is_downgrading { @latest_downgrade } else { none },
-    drops_downgrade: standing.is_downgrading and @is_upgraded_since,
+    drops_downgrade: standing.is_downgrading and @upgrade_since is not none,
+    lost_upgrade: @lost_upgrade,
   }
 }
 

@@ -41,6 +41,13 @@ test "a downgrade that has taken effect stands, though an upgrade came after it"
   expect handover.plan == basic and handover.downgrade is none
 }
 
+test "the last upgrade over a downgrade is the lost one, even if no invoice showed another plan" {
+  downgrade = downgrade_to(team, "2026-04-16")
+  (gold, platinum) = (Plan { name: "gold", price: 70 }, Plan { name: "platinum", price: 80 })
+  handover = handover_after([:upgrade(business), downgrade, :upgrade(gold), :upgrade(platinum)])
+  expect handover.plan == team and handover.lost_upgrade?.line == 6
+}
+
 test "an amount that's too large is refused at its own row" {
   signup = signup_on("2026-04-01")
   expect Baseline.open(Signup { ..signup, users: 1 << 60 }) fails AmountTooLarge {}

@@ -35,7 +35,7 @@ fn PlainRun.new(log: History, cutover: Date?, grace_days: GraceDays? = none) -> 
     run.earlier_count = earlier.size
     run.months += 1
     period = if run.handover is some(last) { last.period.next() } else { Period.first(signup.date) }
-    run.handover = plain_handover(earlier, run.older.renew(), run.months, period)
+    run.handover = plain_handover(log, run.older.renew(), run.months, period)
   }
 
   if run.handover is some(handover) {
@@ -46,14 +46,10 @@ fn PlainRun.new(log: History, cutover: Date?, grace_days: GraceDays? = none) -> 
 }
 
 // This goes by the log and the invoice, and doesn't ask Python what it has.
-fn plain_handover(
-  rows: [Operation],
-  invoice: Invoice,
-  invoice_count: Int,
-  period: Period,
-) -> Handover {
+fn plain_handover(log: History, invoice: Invoice, invoice_count: Int, period: Period) -> Handover {
   plan = [basic, team, business].first_where(listed => listed.name == invoice.plan)
     else panic("a listed plan")
+  rows = log.operations.filter(row => row.date < invoice.date)
   var pause: Operation? = none, downgrade: Operation? = none, drops_downgrade = false
   for row in rows {
     match row.change {
@@ -69,7 +65,8 @@ fn plain_handover(
     drops_downgrade = rows.any(row => row.change is :upgrade(_) and row.line > pending.line)
   }
 
-  Handover { invoice, invoice_count, period, plan, pause, downgrade, drops_downgrade }
+  lost_upgrade = plain_lost_upgrade(log, invoice.date)
+  Handover { invoice, invoice_count, period, plan, pause, downgrade, drops_downgrade, lost_upgrade }
 }
 
 // The renewal at which the older module carries out this row, if it's a downgrade that isn't
@@ -80,7 +77,8 @@ fn carried_out_on(row: Operation, log: History) -> Date? {
   billing_day = log.signup.date.day
   months = if earliest.with_day(billing_day) < earliest { 1 } else { 0 }
   due = (earliest.plus_months(months) else panic("a nearby date")).with_day(billing_day)
-  next = log.operations.first_where(other => other.change is :downgrade(_) and other.line > row.line)
+  next =
+    log.operations.first_where(other => other.change is :downgrade(_) and other.line > row.line)
   if next is some(replacement) and replacement.date < due { none } else { due }
 }
 

@@ -116,6 +116,7 @@ fn details(verdict: Verdict) -> Text {
 fn taken_over(handover: Handover) -> Text {
   var rows = List<(Str, Operation)>()
   if handover.pause is some(pause) { rows.push(("Keeps", pause)) }
+  if handover.lost_upgrade is some(upgrade) { rows.push(("Lost", upgrade)) }
   if handover.downgrade is some(downgrade) {
     rows.push((if handover.drops_downgrade { "Drops" } else { "Keeps" }, downgrade))
   }
