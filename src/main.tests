@@ -746,3 +746,32 @@ test "an upgrade that the older module undid is named at the handover" with scen
     """
   with_tool(() => { expect run_at("2026-10-02", rows) == clearing(expected) })
 }
+
+test "a downgrade whose until has a mistyped year is refused" with scenarios {
+  rows = """
+    2026-04-01,cask,subscribe,team,8,
+    2026-04-02,cask,downgrade,basic,,2025-10-01
+    2026-06-16,cask,upgrade,business,,
+    """
+  message = "log: line 3: the until column can't be before the row's date, 2026-04-02"
+  with_tool(() => { expect run_on(rows) == refusal(message) })
+}
+
+test "an until in the past is refused even if its customer is already held" with scenarios {
+  rows = """
+    2026-03-01,acme,subscribe,team,5,
+    2026-03-16,acme,add_users,,1,
+    2026-06-10,acme,pause,,,2026-06-09
+    """
+  message = "log: line 4: the until column can't be before the row's date, 2026-06-10"
+  with_tool(() => { expect run_on(rows) == refusal(message) })
+}
+
+test "a downgrade's until may be its own date, but a pause's may not" with scenarios {
+  with_tool(() => {
+    expect run_on(signup + "2026-04-02,acme,downgrade,basic,,2026-04-02")
+      == clearing("1 of 1 customer can be moved over.\n\nmove acme")
+    expect run_on(signup + "2026-04-02,acme,pause,,,2026-04-02")
+      == refusal("log: line 3: a pause has to end after it starts")
+  })
+}
