@@ -93,10 +93,25 @@ pub spec fn names_no_far_date(history: History) -> Bool {
   }
 }
 
+// Nothing is scheduled for a day that was already past.
+pub spec fn names_no_past_date(history: History) -> Bool {
+  every operation in history.operations {
+    match operation.change {
+      :downgrade(downgrade) => downgrade.not_before >= operation.date
+      :pause(some(until)) => until >= operation.date
+      :upgrade(_) | :add_users(_) | :pause(none) | :resume => true
+    }
+  }
+}
+
 // Returns each customer's history, in the order of their first rows.
 pub fn read_log(text: Str, plans: Map<Text, Plan>) -> List<History> {
   claim if succeeds {
     result.size > 0 and every history in result { names_no_far_date(history) }
+  }
+
+  claim if succeeds {
+    every history in result { names_no_past_date(history) }
   }
 
   // Each customer can have a line of their own in the report.
@@ -109,6 +124,7 @@ pub fn read_log(text: Str, plans: Map<Text, Plan>) -> List<History> {
   check_header(reader, ["date", "customer", "action", "plan", "users", "until"])
   while reader.next() {
     invariant every _, history in histories { names_no_far_date(history) }
+    invariant every _, history in histories { names_no_past_date(history) }
     invariant every name, history in histories {
       history.signup.customer == name and not name.has('\n')
     }

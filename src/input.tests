@@ -157,7 +157,7 @@ test "a row is refused just if it's dated after 2099" (drawn: LogDate) {
 type Years = Int where 0 <= it <= 12
 type RowYear = Int where 1 <= it <= 2099
 
-test "an until is refused just if it's past the tenth year after its own row's" (
+test "an until is refused just if it's before its row's date, or past the tenth year after it" (
   year: RowYear,
   month: time.Month,
   day_of_month: time.Day,
@@ -170,12 +170,17 @@ test "an until is refused just if it's past the tenth year after its own row's" 
   for candidate in [
     Date.of(other.year, other.month, other.day),
     Date.of(date.year + years, other.month, other.day),
+    Date.of(max(date.year - 1, 1), other.month, other.day),
+    Date.of(date.year, date.month, date.day - 1),
+    Date.of(date.year, date.month, date.day),
     Date.of(date.year + 10, 12, 31),
     Date.of(date.year + 11, 1, 1),
   ] {
     until = candidate else continue
     expect complaint(price_list, "{start}{date},acme,{cells},{until}")
-      == if until.year - date.year <= 10 {
+      == if until < date {
+        "line 3: the until column can't be before the row's date, {date}"
+      } else if until.year - date.year <= 10 {
         ""
       } else {
         "line 3: the until column can't be after {(date.year + 10).zero_pad(4)}-12-31{advice}"

@@ -97,6 +97,8 @@ fn main() -> u8 {
     input.names_no_far_date(history) and not (cutover is some(date) and date.year > 2099)
   }
 
+  claim before judging.judge(history, _, _) { input.names_no_past_date(history) }
+
   options = cli.read<Options>("plan-changes") catch e { return cli.report(e) }
   verdicts = judge_customers(options) catch e {
     return io.report(2, "plan-changes: {system.unquoted_line(e.message)}")
