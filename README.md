@@ -68,9 +68,9 @@ date order. Leave empty the cells that an action doesn't use. A log with no rows
 | `pause` | optional `until` | Stops service and credits the unused days. Service starts again on `until`. |
 | `resume` | | Ends a pause. |
 
-A row's `date` can't be after 2099-12-31. An `until` can't fall in a year more than ten after the
-year of its row's `date`. So a row dated in 2026 may name 2036-12-31, but not 2037-01-01. A row
-that's past either limit stops the run, even if its customer is already held.
+A row's `date` can't be after 2099-12-31. An `until` can't be before its row's `date`, or fall in a
+year more than ten after that date's. So a row dated in 2026 may name 2036-12-31, but not 2037-01-01.
+A row that breaks one of these limits stops the run, even if its customer is already held.
 
 ## Moving on a given day
 
@@ -183,8 +183,8 @@ Proved of each verdict that's given, whatever Python answers:
 - The report lists each of them exactly once, under `move` if they're cleared and under `hold` if
   not, whatever their name. No other line begins with either word.
 - There's never a report on no customers.
-- No forecast is made for a `date`, an `until` or a `--cutover` that's past its limit. A
-  `Can move from` date has no limit.
+- No forecast is made for a `date`, an `until` or a `--cutover` that's past its limit, or for an
+  `until` that's before its row's `date`. A `Can move from` date has no limit.
 
 Those proofs stop at the end of the forecast. They take Python's answers as they come, and its copy
 of an account as a true one. They don't show that the rows which were read are those in the files,

@@ -179,10 +179,14 @@ fn LogRow.stray_cell(self) -> Str? {
   none
 }
 
-// Exports often write "no end" as a far-off date.
+// Exports often write "no end" as a far-off date, and a mistyped year can put one in the past.
 fn LogRow.check_dates(self) {
   if @date.year > max_year {
     fail Mistake { reason: "the date column can't be after {max_year}-12-31" }
+  }
+
+  if @until is some(until) and until < @date {
+    fail Mistake { reason: "the until column can't be before the row's date, {@date}" }
   }
 
   last_year = @date.year + max_years_ahead
