@@ -775,3 +775,16 @@ test "a downgrade's until may be its own date, but a pause's may not" with scena
       == refusal("log: line 3: a pause has to end after it starts")
   })
 }
+
+test "an option that's given twice is refused, even with the same value" with scenarios {
+  with_tool(() => {
+    for (options, message) in [
+      ("--grace-days 99 --grace-days 3", "--grace-days was given twice"),
+      ("--grace-days=3 --cutover 2026-08-01 --grace-days 3", "--grace-days was given twice"),
+      ("--cutover 2026-08-01 --cutover 2026-05-01", "--cutover was given twice"),
+      ("--cutover 2026-08-01 --cutover=2026-08-01", "--cutover was given twice"),
+    ] {
+      expect run_with(options, signup) == refusal("{message} (see --help)")
+    }
+  })
+}
