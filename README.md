@@ -48,7 +48,8 @@ The gap is new minus old for each amount, together with the two plans if they di
 moves both sides alike gets no line, and nor does one that comes after the invoice was issued.
 
 It exits with 0 if everyone can move, 1 if someone can't, and 2 with a message if it can't report.
-If Python's process is killed, it exits with 101. It writes no files.
+If Python's process is killed, it exits with 101. It writes no files. An option that's given more
+than once is refused, even with the same value.
 
 A log of 170,000 rows for 40,000 customers takes about 80 seconds. A distant `until` slows that row
 and all of the customer's later ones, so leave it empty for a pause that has no end date.

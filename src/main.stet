@@ -99,7 +99,7 @@ fn main() -> u8 {
 
   claim before judging.judge(history, _, _) { input.names_no_past_date(history) }
 
-  options = cli.read<Options>("plan-changes") catch e { return cli.report(e) }
+  options = cli.read<Options>("plan-changes", reject_repeats: true) catch e { return cli.report(e) }
   verdicts = judge_customers(options) catch e {
     return io.report(2, "plan-changes: {system.unquoted_line(e.message)}")
   }
