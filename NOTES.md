@@ -2,8 +2,9 @@
 
 ## Open questions
 - **Should a pause whose `until` equals its `date` stop the run even if its customer is already
-  held?** Taken as no, since only an earlier `until` was to be refused that way. So without a cutover,
-  such a row goes unnoticed if it comes after an issued invoice that differs. Otherwise it's refused.
+  held?** Taken as no, since only an earlier `until` was to be refused that way. So without a
+  cutover, such a row goes unnoticed if it comes after an issued invoice that differs. Otherwise
+  it's refused.
 
 ## Rules that must always hold
 1. No day of service is billed twice.

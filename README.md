@@ -70,8 +70,9 @@ date order. Leave empty the cells that an action doesn't use. A log with no rows
 | `resume` | | Ends a pause. |
 
 A row's `date` can't be after 2099-12-31. An `until` can't be before its row's `date`, or fall in a
-year more than ten after that date's. So a row dated in 2026 may name 2036-12-31, but not 2037-01-01.
-A row that breaks one of these limits stops the run, even if its customer is already held.
+year more than ten after that date's. So a row dated in 2026 may name 2036-12-31, but not
+2037-01-01. A row that breaks one of these limits stops the run, even if its customer is already
+held.
 
 ## Moving on a given day
 
@@ -133,9 +134,9 @@ part-period charge and no credit. Earlier charges and credits stand, and the nex
 new plan and users. The older module has no grace days.
 
 Pauses get no grace. A pause is credited as a share of what was charged, which leaves out a change
-that was free. A change on a grace day stays free until the renewal, even if it comes during a pause.
-So the end of a pause is charged at the plan and users that would be in force without that period's
-grace-day changes.
+that was free. A change on a grace day stays free until the renewal, even if it comes during a
+pause. So the end of a pause is charged at the plan and users that would be in force without that
+period's grace-day changes.
 
 The option works with or without `--cutover`. A `Can move from` date is for a run with the same grace
 days.
@@ -172,10 +173,11 @@ Proved of each verdict that's given, whatever Python answers:
   invoice.
 - A customer is held only for an invoice that differs between the two sides, and it's the first of
   those compared that does.
-- The rows that are picked for `Then` lines are just those between the handover and the cutover, each
-  once and in the log's order. Printing them is only tested.
+- The rows that are picked for `Then` lines are just those between the handover and the cutover,
+  each once and in the log's order. Printing them is only tested.
 - If a customer's last choice of plan before a handover was an upgrade, they're handed over on that
-  plan, or else that row is picked for the `Lost` line. No row but their last upgrade by then ever is.
+  plan, or else that row is picked for the `Lost` line. No row but their last upgrade by then ever
+  is.
 - With a cutover, every hold has a `Can move from` date, and a cutover on that date meets the rule
   for being cleared. That no earlier one does is only tested.
 - A verdict and its `Can move from` date both use the grace days that were asked for.
