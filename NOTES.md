@@ -1,11 +1,5 @@
 # Notes
 
-## Open questions
-- **Should a pause whose `until` equals its `date` stop the run even if its customer is already
-  held?** Taken as no, since only an earlier `until` was to be refused that way. So without a
-  cutover, such a row goes unnoticed if it comes after an issued invoice that differs. Otherwise
-  it's refused.
-
 ## Rules that must always hold
 1. No day of service is billed twice.
 2. Credit for unused time never exceeds what was charged for it. Credit that the older module gave
@@ -57,6 +51,8 @@
 - A pause is already over on its `until` date. One with no `until` is forecast to last forever.
 - An upgrade that doesn't cost more, a downgrade that doesn't cost less, a pause during a pause or
   that doesn't end after it starts, and a resume outside a pause are refused.
+- A pause whose `until` equals its `date` is a refused change, and not a bad date. So without a
+  cutover, it goes unnoticed after an issued invoice that differs.
 - One bad row or refused operation stops the whole run, and names its line. So does an amount that
   doesn't fit in 64 bits of cents.
 - A cutover or a row's `date` is refused if it's after 2099-12-31, or in the year 0.

@@ -228,4 +228,4 @@ legacy/subscriptions.py is the older module, which src/legacy.stet and src/legac
 new rules are in src/accounts.stet, src/ledger.stet and src/periods.stet. src/handovers.stet runs the
 older module alone, src/pairs.stet holds both sides of an account, and src/comparison.stet runs them
 forward. src/judging.stet chooses where they start, and src/runs.stet says what a verdict has to rest
-on. NOTES.md has the open questions and the finer rules.
+on. NOTES.md has the finer rules.
