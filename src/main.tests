@@ -6,6 +6,7 @@ const sample_log: [u8] = embed "../sample/log.csv"
 const sample_report: [u8] = embed "../sample/report.txt"
 const header = "date,customer,action,plan,users,until\n"
 const signup = "2026-04-01,acme,subscribe,team,1,\n"
+const acme_moves = "1 of 1 customer can be moved over.\n\nmove acme"
 
 fn with_tool(scene: fn()) {
   scenarios.run(
@@ -16,17 +17,8 @@ fn with_tool(scene: fn()) {
   )
 }
 
-fn run_on(rows: Str) -> CommandResult {
-  write_file("log", header + rows)
-  run_command("plans log")
-}
-
-fn run_at(cutover: Str, rows: Str) -> CommandResult {
-  write_file("log", header + rows)
-  run_command("plans log --cutover {cutover}")
-}
-
-fn run_with(options: Str, rows: Str) -> CommandResult {
+// Runs the command on a log of these rows, with the sample's prices.
+fn run_on(rows: Str, options: Str = "") -> CommandResult {
   write_file("log", header + rows)
   run_command("plans log {options}")
 }
@@ -49,10 +41,7 @@ test "the sample shows each of the older module's faults" with scenarios {
 }
 
 test "the exit code is 0 if nobody is held back" with scenarios {
-  with_tool(() => {
-    expect run_on(signup)
-      == CommandResult { stdout: "1 of 1 customer can be moved over.\n\nmove acme\n" }
-  })
+  with_tool(() => { expect run_on(signup) == clearing(acme_moves) })
 }
 
 test "input that can't be billed gives a message and no report" with scenarios {
@@ -238,7 +227,7 @@ test "a pause with no end can be cleared, and a last line needs no line break" w
   with_tool(() => {
     write_file("plans", "plan,price\nbasic,9.00\nteam,30.00\nbusiness,62.00")
     expect run_on("2026-04-01,acme,subscribe,business,5,\n2026-04-16,acme,pause,,,")
-      == CommandResult { stdout: "1 of 1 customer can be moved over.\n\nmove acme\n" }
+      == clearing(acme_moves)
   })
 }
 
@@ -269,7 +258,9 @@ test "a difference before the cutover holds nobody" with scenarios {
       Keeps line 8: scheduled a downgrade to basic on 2026-04-02.
     move cask
     """
-  with_tool(() => { expect run_at("2026-07-15", rows) == clearing(expected) })
+  with_tool(() => {
+    expect run_on(rows, "--cutover 2026-07-15") == clearing(expected)
+  })
 }
 
 test "a cutover has to be a real date, and no later than 2099-12-31" with scenarios {
@@ -280,14 +271,14 @@ test "a cutover has to be a real date, and no later than 2099-12-31" with scenar
       Handed over after acme-2099-0885: team, 1 user, credit 0.00.
     """
   with_tool(() => {
-    expect run_at("2099-12-31", signup) == clearing(expected)
+    expect run_on(signup, "--cutover 2099-12-31") == clearing(expected)
     for date in ["2100-01-01", "0000-12-31"] {
-      expect run_at(date, signup)
+      expect run_on(signup, "--cutover {date}")
         == refusal("--cutover: must be from 0001-01-01 to 2099-12-31 (see --help)")
     }
 
     for date in ["2026-02-29", "2026-7-15", "20260715", "soon"] {
-      expect run_at(date, signup)
+      expect run_on(signup, "--cutover {date}")
         == refusal("--cutover must be a date, such as 2026-01-02 (see --help)")
     }
   })
@@ -317,7 +308,9 @@ test "a row before the cutover counts if its invoice does" with scenarios {
       due          81.00  80.32
       Can move from 2026-06-16.
     """
-  with_tool(() => { expect run_at("2026-06-15", rows) == holding(expected) })
+  with_tool(() => {
+    expect run_on(rows, "--cutover 2026-06-15") == holding(expected)
+  })
 }
 
 test "credit is handed over in full, though it was too much" with scenarios {
@@ -339,7 +332,9 @@ test "credit is handed over in full, though it was too much" with scenarios {
       due          186.00  179.34
       Can move from 2026-04-01.
     """
-  with_tool(() => { expect run_at("2026-03-10", rows) == holding(expected) })
+  with_tool(() => {
+    expect run_on(rows, "--cutover 2026-03-10") == holding(expected)
+  })
 }
 
 test "a dropped downgrade is foreseen at the handover" with scenarios {
@@ -364,7 +359,9 @@ test "a dropped downgrade is foreseen at the handover" with scenarios {
       due      152.00    682.00
       Can move from 2026-10-02.
     """
-  with_tool(() => { expect run_at("2026-07-15", rows) == holding(expected) })
+  with_tool(() => {
+    expect run_on(rows, "--cutover 2026-07-15") == holding(expected)
+  })
 }
 
 test "a later row puts off a move, and a late signup has no handover" with scenarios {
@@ -399,7 +396,9 @@ test "a later row puts off a move, and a late signup has no handover" with scena
       due          144.67  144.00
       Can move from 2026-08-02.
     """
-  with_tool(() => { expect run_at("2026-06-10", rows) == holding(expected) })
+  with_tool(() => {
+    expect run_on(rows, "--cutover 2026-06-10") == holding(expected)
+  })
 }
 
 test "with a cutover, a held customer's later rows count too" with scenarios {
@@ -410,7 +409,8 @@ test "with a cutover, a held customer's later rows count too" with scenarios {
     """
   with_tool(() => {
     for cutover in ["2026-05-01", "2026-05-20", "2027-01-01"] {
-      expect run_at(cutover, rows) == refusal("log: line 4: the subscription isn't paused")
+      expect run_on(rows, "--cutover {cutover}")
+        == refusal("log: line 4: the subscription isn't paused")
     }
 
     expect run_on(rows).exit_code == 1
@@ -450,7 +450,7 @@ test "a change is free on a grace day, but not the day before or on a billing da
       credit used    2.00    0.00
       due          153.00  150.00
     """
-  with_tool(() => { expect run_with("--grace-days 3", rows) == holding(expected) })
+  with_tool(() => { expect run_on(rows, "--grace-days 3") == holding(expected) })
 }
 
 test "grace days count back from a short month's billing date" with scenarios {
@@ -479,7 +479,7 @@ test "grace days count back from a short month's billing date" with scenarios {
       credit used   1.00   0.00
       due          61.00  60.00
     """
-  with_tool(() => { expect run_with("--grace-days 1", rows) == holding(expected) })
+  with_tool(() => { expect run_on(rows, "--grace-days 1") == holding(expected) })
 }
 
 test "a charge from before the grace days stands" with scenarios {
@@ -501,9 +501,7 @@ test "a charge from before the grace days stands" with scenarios {
       credit used   275.00    45.00
       due          1201.00  1035.00
     """
-  with_tool(() => {
-    expect run_with("--grace-days 14", rows) == holding(expected)
-  })
+  with_tool(() => { expect run_on(rows, "--grace-days 14") == holding(expected) })
 }
 
 test "a free upgrade cancels a pending downgrade, and free users don't" with scenarios {
@@ -536,7 +534,7 @@ test "a free upgrade cancels a pending downgrade, and free users don't" with sce
       credit used   8.00   0.00
       due          58.00  54.00
     """
-  with_tool(() => { expect run_with("--grace-days 3", rows) == holding(expected) })
+  with_tool(() => { expect run_on(rows, "--grace-days 3") == holding(expected) })
 }
 
 test "pauses get no grace" with scenarios {
@@ -574,7 +572,7 @@ test "pauses get no grace" with scenarios {
       credit used  48.00  40.00
       due          60.00  54.00
     """
-  with_tool(() => { expect run_with("--grace-days 5", rows) == holding(expected) })
+  with_tool(() => { expect run_on(rows, "--grace-days 5") == holding(expected) })
 }
 
 test "grace days work with a cutover" with scenarios {
@@ -603,19 +601,19 @@ test "grace days work with a cutover" with scenarios {
       Can move from 2026-10-02.
     """
   with_tool(() => {
-    expect run_with("--cutover 2026-06-30 --grace-days 3", rows) == holding(expected)
+    expect run_on(rows, "--cutover 2026-06-30 --grace-days 3") == holding(expected)
   })
 }
 
 test "grace days have to be a whole number from 1 to 14" with scenarios {
   with_tool(() => {
     for count in ["0", "15", "-1"] {
-      expect run_with("--grace-days {count}", signup)
+      expect run_on(signup, "--grace-days {count}")
         == refusal("--grace-days must be 1 to 14 (see --help)")
     }
 
     for count in ["1.5", "3d", "three", ""] {
-      expect run_with("--grace-days={count}", signup)
+      expect run_on(signup, "--grace-days={count}")
         == refusal("--grace-days has to be an integer (see --help)")
     }
   })
@@ -639,9 +637,7 @@ test "a day's pause after a free upgrade lowers the invoice" with scenarios {
       credit used  3106.66   390.00
       due          8466.67  6170.00
     """
-  with_tool(() => {
-    expect run_with("--grace-days 14", rows) == holding(expected)
-  })
+  with_tool(() => { expect run_on(rows, "--grace-days 14") == holding(expected) })
 }
 
 test "a pause credits what was charged, and users added in it on a grace day stay free"
@@ -679,7 +675,7 @@ test "a pause credits what was charged, and users added in it on a grace day sta
       credit used  120.00   60.00
       due          505.00  410.00
     """
-  with_tool(() => { expect run_with("--grace-days 3", rows) == holding(expected) })
+  with_tool(() => { expect run_on(rows, "--grace-days 3") == holding(expected) })
 }
 
 test "the rows between a handover and the cutover are listed" with scenarios {
@@ -706,7 +702,9 @@ test "the rows between a handover and the cutover are listed" with scenarios {
       Then line 7: added 1 user on 2026-06-01.
       Then line 8: scheduled a downgrade to basic on 2026-06-14.
     """
-  with_tool(() => { expect run_at("2026-06-15", rows) == clearing(expected) })
+  with_tool(() => {
+    expect run_on(rows, "--cutover 2026-06-15") == clearing(expected)
+  })
 }
 
 // echo's plan has changed again since, and fern's second downgrade replaced the first.
@@ -744,7 +742,9 @@ test "an upgrade that the older module undid is named at the handover" with scen
     move fern
       Handed over after fern-2026-0007: basic, 1 user, credit 0.00.
     """
-  with_tool(() => { expect run_at("2026-10-02", rows) == clearing(expected) })
+  with_tool(() => {
+    expect run_on(rows, "--cutover 2026-10-02") == clearing(expected)
+  })
 }
 
 test "a downgrade whose until has a mistyped year is refused" with scenarios {
@@ -769,8 +769,7 @@ test "an until in the past is refused even if its customer is already held" with
 
 test "a downgrade's until may be its own date, but a pause's may not" with scenarios {
   with_tool(() => {
-    expect run_on(signup + "2026-04-02,acme,downgrade,basic,,2026-04-02")
-      == clearing("1 of 1 customer can be moved over.\n\nmove acme")
+    expect run_on(signup + "2026-04-02,acme,downgrade,basic,,2026-04-02") == clearing(acme_moves)
     expect run_on(signup + "2026-04-02,acme,pause,,,2026-04-02")
       == refusal("log: line 3: a pause has to end after it starts")
   })
@@ -784,7 +783,7 @@ test "an option that's given twice is refused, even with the same value" with sc
       ("--cutover 2026-08-01 --cutover 2026-05-01", "--cutover was given twice"),
       ("--cutover 2026-08-01 --cutover=2026-08-01", "--cutover was given twice"),
     ] {
-      expect run_with(options, signup) == refusal("{message} (see --help)")
+      expect run_on(signup, options) == refusal("{message} (see --help)")
     }
   })
 }
