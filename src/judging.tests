@@ -65,3 +65,19 @@ test "the date that a customer can move from is for the same grace days" {
   expect judge(history, cutover, 3).can_move_from == day("2026-05-02")
   expect judge(history, cutover, 4).can_move_from == day("2026-07-02")
 }
+
+// The month and the part period each fit, but the invoice that has both doesn't.
+test "an invoice that's too large is refused at the latest row before it" {
+  changes = [("2026-04-01", Change.add_users(Int.max_value() / 4000)), ("2026-05-11", :pause(none))]
+  cutover = each("2026-04-01", "2026-04-02", "2026-05-02")
+  expect verdict_on(cutover, "2026-04-01", changes) fails Stopped { line: 3, .. }
+}
+
+// The older module accepts the pause, and only a forecast reaches its end.
+test "a forecast that fails at a handover is refused at the latest row before that" {
+  expect verdict_on("2026-05-02", "2026-04-01", [
+    ("2026-04-30", :pause(day("2026-06-02"))),
+    ("2026-04-30", :add_users(Int.max_value() / 4000)),
+    ("2026-05-11", :resume),
+  ]) fails Stopped { line: 4, .. }
+}

@@ -169,3 +169,24 @@ test "a hold names no row that left the gap alone" with scenarios {
     """
   with_tool(() => { expect run_on(rows) == holding(expected) })
 }
+
+test "pausing and resuming on one day can cost a cent" with scenarios {
+  rows = """
+    2026-04-01,acme,subscribe,business,1,
+    2026-04-11,acme,add_users,,1,
+    2026-04-16,acme,pause,,,
+    2026-04-16,acme,resume,,,
+    """
+  expected = """
+    0 of 1 customer can be moved over.
+
+    hold acme
+      Invoice acme-2026-0002 of 2026-05-01 is the first to differ.
+      Foreseen 15 days ahead, after line 4: paused on 2026-04-16.
+      Changed after line 5: resumed on 2026-04-16.
+                      old     new
+      credit used  103.33  103.32
+      due          165.33  165.34
+    """
+  with_tool(() => { expect run_on(rows) == holding(expected) })
+}

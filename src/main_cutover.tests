@@ -1,6 +1,6 @@
 // The command's report with --cutover: which invoices count, what's handed over, and when a held
 // customer can move.
-import server/scenarios
+import server/scenarios { write_file }
 import ./main { clearing, holding, run_on, with_tool }
 
 test "a difference before the cutover holds nobody" with scenarios {
@@ -84,6 +84,35 @@ test "the rows between a handover and the cutover are listed" with scenarios {
     """
   with_tool(() => {
     expect run_on(rows, "--cutover 2026-06-15") == clearing(expected)
+  })
+}
+
+test "a handover on a leap day keeps the billing day, and not a pause that ends then"
+    with scenarios {
+  rows = """
+    2027-12-31,acme,subscribe,team,2,
+    2028-03-11,acme,add_users,,1,
+    2027-12-31,bolt,subscribe,team,1,
+    2028-01-31,bolt,pause,,,2028-02-29
+    """
+  expected = """
+    1 of 2 customers can be moved over on 2028-03-01.
+
+    move bolt
+      Handed over after bolt-2028-0003: team, 1 user, credit 0.00.
+
+    hold acme
+      Handed over after acme-2028-0003: team, 2 users, credit 0.00.
+      Invoice acme-2028-0004 of 2028-03-31 is the first to differ.
+      Foreseen 20 days ahead, after line 3: added 1 user on 2028-03-11.
+                      old     new
+      part period   60.00   58.06
+      credit used   40.00   38.70
+      due          110.00  109.36
+      Can move from 2028-04-01.
+    """
+  with_tool(() => {
+    expect run_on(rows, "--cutover 2028-03-01") == holding(expected)
   })
 }
 
@@ -178,6 +207,44 @@ test "an upgrade that the older module undid is named at the handover" with scen
   })
 }
 
+test "an upgrade stays lost beside a newer downgrade, or an upgrade after the handover"
+    with scenarios {
+  rows = """
+    2026-04-01,acme,subscribe,team,2,
+    2026-04-02,acme,downgrade,basic,,
+    2026-04-16,acme,upgrade,business,,
+    2026-07-11,acme,upgrade,team,,
+    2026-04-01,bolt,subscribe,business,1,
+    2026-04-02,bolt,downgrade,team,,
+    2026-04-16,bolt,upgrade,gold,,
+    2026-06-10,bolt,downgrade,basic,,2026-12-01
+    """
+  expected = """
+    1 of 2 customers can be moved over on 2026-07-15.
+
+    move bolt
+      Handed over after bolt-2026-0004: team, 1 user, credit 0.00.
+      Lost line 8: upgraded to gold on 2026-04-16.
+      Keeps line 9: scheduled a downgrade to basic on 2026-06-10.
+
+    hold acme
+      Handed over after acme-2026-0004: basic, 2 users, credit 0.00.
+      Lost line 4: upgraded to business on 2026-04-16.
+      Then line 5: upgraded to team on 2026-07-11.
+      Invoice acme-2026-0005 of 2026-08-01 is the first to differ.
+      Foreseen 21 days ahead, after line 5: upgraded to team on 2026-07-11.
+                     old    new
+      part period  42.00  40.64
+      credit used  12.60  12.19
+      due          89.40  88.45
+      Can move from 2026-08-02.
+    """
+  with_tool(() => {
+    write_file("plans", "plan,price\nbasic,9.00\nteam,30.00\nbusiness,62.00\ngold,90.00\n")
+    expect run_on(rows, "--cutover 2026-07-15") == holding(expected)
+  })
+}
+
 test "a later row puts off a move, and a late signup has no handover" with scenarios {
   rows = """
     2026-04-01,echo,subscribe,business,1,
@@ -212,5 +279,28 @@ test "a later row puts off a move, and a late signup has no handover" with scena
     """
   with_tool(() => {
     expect run_on(rows, "--cutover 2026-06-10") == holding(expected)
+  })
+}
+
+test "the date that a customer can move from is printed, though it's after 2099" with scenarios {
+  rows = """
+    2099-04-01,acme,subscribe,team,1,
+    2099-04-16,acme,pause,,,2109-12-16
+    """
+  expected = """
+    0 of 1 customer can be moved over on 2099-12-31.
+
+    hold acme
+      Handed over after acme-2099-0009: team, 1 user, credit 15.00.
+      Keeps line 3: paused on 2099-04-16.
+      Invoice acme-2110-0130 of 2110-01-01 is the first to differ.
+      Foreseen at the handover.
+                     old    new
+      part period  16.00  15.48
+      due          31.00  30.48
+      Can move from 2110-01-02.
+    """
+  with_tool(() => {
+    expect run_on(rows, "--cutover 2099-12-31") == holding(expected)
   })
 }

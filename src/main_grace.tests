@@ -123,6 +123,29 @@ test "a free upgrade cancels a pending downgrade, and free users don't" with sce
   with_tool(() => { expect run_on(rows, "--grace-days 3") == holding(expected) })
 }
 
+test "a free upgrade with a downgrade at the next renewal is never paid for" with scenarios {
+  rows = """
+    2026-04-01,acme,subscribe,basic,100,
+    2026-04-17,acme,upgrade,business,,
+    2026-04-17,acme,downgrade,basic,,
+    """
+  expected = """
+    0 of 1 customer can be moved over on 2026-04-01.
+
+    hold acme
+      Invoice acme-2026-0002 of 2026-05-01 is the first to differ.
+      Foreseen 14 days ahead, after line 3: upgraded to business on 2026-04-17.
+                       old     new
+      part period  2893.33    0.00
+      credit used   420.00    0.00
+      due          3373.33  900.00
+      Can move from 2026-05-02.
+    """
+  with_tool(() => {
+    expect run_on(rows, "--cutover 2026-04-01 --grace-days 14") == holding(expected)
+  })
+}
+
 test "pauses get no grace" with scenarios {
   rows = """
     2026-04-01,acme,subscribe,team,2,

@@ -41,6 +41,33 @@ test "with a cutover, a held customer's later rows count too" with scenarios {
   })
 }
 
+test "with a cutover, a change has to suit the older module's plan" with scenarios {
+  rows = """
+    2026-04-01,acme,subscribe,team,8,
+    2026-04-02,acme,downgrade,basic,,2026-10-01
+    2026-06-16,acme,upgrade,business,,
+    2026-11-05,acme,downgrade,team,,
+    2026-11-06,acme,add_users,,1,
+    """
+  message = "log: line 5: a downgrade needs a plan that costs less than the current one"
+  with_tool(() => {
+    expect run_on(rows, "--cutover 2026-07-15") == refusal(message)
+  })
+}
+
+test "an amount that's too large before a handover is refused at its own row" with scenarios {
+  rows = """
+    2026-04-01,acme,subscribe,team,1,
+    2026-04-05,acme,add_users,,1,
+    2026-04-11,acme,add_users,,1000000000000000000,
+    2026-04-21,acme,pause,,,
+    """
+  message = "log: line 4: an amount is too large"
+  with_tool(() => {
+    expect run_on(rows, "--cutover 2026-07-15") == refusal(message)
+  })
+}
+
 test "a resume that stands for no end is refused" with scenarios {
   rows = signup + "2026-04-11,acme,pause,,,\n9999-12-31,acme,resume,,,\n"
   message = "log: line 4: the date column can't be after 2099-12-31"
@@ -113,6 +140,27 @@ test "a downgrade's until may be its own date, but a pause's may not" with scena
     expect run_on(signup + "2026-04-02,acme,pause,,,2026-04-02")
       == refusal("log: line 3: a pause has to end after it starts")
   })
+}
+
+test "a pause that ends on its own date goes unnoticed after an invoice that differs"
+    with scenarios {
+  rows = """
+    2026-04-01,acme,subscribe,team,8,
+    2026-05-11,acme,add_users,,1,
+    2026-07-02,acme,pause,,,2026-07-02
+    """
+  expected = """
+    0 of 1 customer can be moved over.
+
+    hold acme
+      Invoice acme-2026-0003 of 2026-06-01 is the first to differ.
+      Foreseen 21 days ahead, after line 3: added 1 user on 2026-05-11.
+                      old     new
+      part period  189.00  182.90
+      credit used  168.00  162.58
+      due          291.00  290.32
+    """
+  with_tool(() => { expect run_on(rows) == holding(expected) })
 }
 
 test "a cutover has to be a real date, and no later than 2099-12-31" with scenarios {
