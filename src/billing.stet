@@ -36,6 +36,11 @@ pub Refusal is Shown {
 pub data History { line: Int, signup: Signup, operations: List<Operation> = [] }
 pub data Operation { line: Int, date: Date, change: Change }
 
+// The line that the history has reached after its first `count` operations.
+pub fn History.line_after(self, count: Size) -> Int {
+  if count == 0 { @line } else { @operations[count - 1].line }
+}
+
 pub fn Operation.last_date_named(self) -> Date {
   match @change {
     :downgrade(downgrade) => max(@date, downgrade.not_before)

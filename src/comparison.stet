@@ -1,6 +1,7 @@
 // Replays a customer's history under both sets of rules, and looks ahead after each operation.
 import time { Date }
 import ./accounts { GraceDays }
+import ./bad_rows { at_line }
 import ./billing { History, Invoice, Money, Operation }
 import ./pairs { Pair }
 import ./runs { Run, Start }
@@ -41,9 +42,6 @@ fn Gap.between(older: Invoice, newer: Invoice) -> Gap {
     plans: if older.plan == newer.plan { none } else { (older.plan, newer.plan) },
   }
 }
-
-// The history can't be billed from this line on.
-pub data Stopped { line: Int, reason: Text }
 
 // Renews copies of both accounts until well past `horizon`, and returns the invoices that differ.
 fn forecast(pair: Pair, horizon: Date) -> List<(Invoice, Invoice)> {
@@ -147,21 +145,12 @@ pub fn first_difference(history: History, grace_days: GraceDays? = none) -> Diff
   }
 
   signup = history.signup
-  var line = history.line
-  replay(history, Pair.open(signup, grace_days), 0, signup.date, edit line) catch e {
-    fail Stopped { line, reason: "{e}" }
-  }
+  pair = at_line(history.line, () => Pair.open(signup, grace_days))
+  replay(history, pair, 0, signup.date)
 }
 
 // Gives both sides the operations from the index `first` on, and returns the first difference.
-// Keeps `line` at the row that it's working on, in case it fails.
-pub fn replay(
-  history: History,
-  take pair: Pair,
-  first: Size,
-  horizon: Date,
-  edit line: Int,
-) -> Difference? {
+pub fn replay(history: History, take pair: Pair, first: Size, horizon: Date) -> Difference? {
   proved require first <= history.operations.size
     and pair.run.start.signup == history.signup
     and pair.run.operations == history.operations[..first]
@@ -172,7 +161,7 @@ pub fn replay(
   claim if succeeds { is_borne_out(start, history, horizon, result) }
 
   var outlook = Outlook { horizon }
-  outlook.refresh(pair)
+  at_line(history.line_after(first), () => outlook.refresh(pair))
   for at in first..history.operations.size {
     // Both sides have had every operation so far, and the invoices that were issued all agree.
     invariant pair.run.follows(start, history.operations[..at])
@@ -182,21 +171,31 @@ pub fn replay(
     invariant outlook.is_current(pair.run)
 
     operation = history.operations[at]
-    line = operation.line
-    while pair.next_billing_date() <= operation.date {
-      invariant pair.run.follows(start, history.operations[..at])
-      invariant pair.run.differing().is_empty()
+    issued = at_line(operation.line, () => renew_through(edit pair, operation.date))
 
-      // Nothing can take back an issued invoice. The two sides may now be on different plans, so
-      // the remaining operations needn't make sense to both.
-      if pair.renew() is some((older, newer)) { return outlook.explain(older, newer) }
-    }
+    // Nothing can take back an issued invoice. The two sides may now be on different plans, so the
+    // remaining operations needn't make sense to both.
+    if issued is some((older, newer)) { return outlook.explain(older, newer) }
 
     outlook.latest = Frozen.of(operation)
-    pair.apply(operation)
     outlook.horizon = max(outlook.horizon, operation.last_date_named())
-    outlook.refresh(pair)
+    at_line(operation.line, () => {
+      pair.apply(operation)
+      outlook.refresh(pair)
+    })
   }
 
   outlook.differences.values().first()
+}
+
+// Issues the invoices that are due by `date`, but stops at one that differs, and returns it.
+fn renew_through(edit pair: Pair, date: Date) -> (Invoice, Invoice)? {
+  while pair.next_billing_date() <= date {
+    invariant pair.run.follows(old pair.run.start, old pair.run.operations)
+    invariant pair.run.differing() == (old pair.run).differing()
+
+    if pair.renew() is some(invoices) { return invoices }
+  }
+
+  none
 }

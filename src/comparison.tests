@@ -1,3 +1,4 @@
+import ./bad_rows { BadRow }
 import ./billing { Amount, Change, Plan, Signup, Totals }
 import ./legacy { Legacy }
 import ./samples { basic, business, day, downgrade_to, history_of, team }
@@ -80,13 +81,13 @@ test "an issued invoice decides, even if a later operation suits only one side" 
 }
 
 test "a refused operation or a wrong calendar gives no verdict" {
-  expect first_difference(history_of("2026-04-01", [("2026-04-02", :resume)])) fails Stopped {
+  expect first_difference(history_of("2026-04-01", [("2026-04-02", :resume)])) fails BadRow {
     line: 3,
     reason: "the subscription isn't paused",
   }
 
   Legacy.next_billing_date.answer_next(day("2026-05-02"))
-  expect first_difference(history_of("2026-04-01", [])) fails Stopped {
+  expect first_difference(history_of("2026-04-01", [])) fails BadRow {
     line: 2,
     reason: "the older calendar is wrong: it bills on 2026-05-02 after 2026-04-01",
   }

@@ -1,6 +1,7 @@
 // Reads the price list and the log of operations, which are both CSV.
 import csv
 import time { Date }
+import ./bad_rows { BadRow }
 import ./billing { Amount, Change, Downgrade, History, Operation, Plan, Signup, Users }
 
 // Neither a row nor a cutover may be dated after this year.
@@ -8,12 +9,6 @@ pub const max_year = 2099
 
 // An `until` may fall this many years after the year of its row.
 const max_years_ahead = 10
-
-pub data BadRow { line: Int, reason: Text }
-
-pub BadRow is Shown {
-  fn text(self) -> Text { "line {@line}: {@reason}" }
-}
 
 pub data NoCustomers {}
 

@@ -1,8 +1,9 @@
 // Decides where a customer's comparison starts: at their signup, or at the handover for a cutover.
 import time { Date }
 import ./accounts { Account, GraceDays }
+import ./bad_rows { at_line }
 import ./billing { History, Operation }
-import ./comparison { Difference, Stopped }
+import ./comparison { Difference }
 import ./handovers { Baseline, Handover }
 import ./pairs { Pair }
 import ./runs
@@ -62,12 +63,10 @@ pub fn judge(history: History, cutover: Date?, grace_days: GraceDays? = none) ->
   customer = history.signup.customer
   date = cutover
     else return Verdict { customer, difference: comparison.first_difference(history, grace_days) }
-  var line = history.line
-  judge_at(history, date, grace_days, edit line) catch e { fail Stopped { line, reason: "{e}" } }
+  judge_at(history, date, grace_days)
 }
 
-// This and the functions below keep `line` at the row that they're working on, in case they fail.
-fn judge_at(history: History, cutover: Date, grace_days: GraceDays?, edit line: Int) -> Verdict {
+fn judge_at(history: History, cutover: Date, grace_days: GraceDays?) -> Verdict {
   require history.operations.all(operation => operation.date >= history.signup.date)
   claim if succeeds {
     result.customer == history.signup.customer and result.is_borne_out(history, cutover, grace_days)
@@ -76,10 +75,10 @@ fn judge_at(history: History, cutover: Date, grace_days: GraceDays?, edit line: 
   claim if succeeds { result.has_true_date(history, grace_days) }
   claim if succeeds { (result.can_move_from is none) == result.can_move() }
 
-  var baseline = Baseline.open(history.signup)
-  verdict = try_cutover(history, edit baseline, cutover, grace_days, edit line)
+  var baseline = at_line(history.line, () => Baseline.open(history.signup))
+  verdict = try_cutover(history, edit baseline, cutover, grace_days)
   held = verdict.difference else return verdict
-  can_move_from = earliest_move(history, edit baseline, held.newer.date, grace_days, edit line)
+  can_move_from = earliest_move(history, edit baseline, held.newer.date, grace_days)
   Verdict { ..verdict, can_move_from }
 }
 
@@ -91,7 +90,6 @@ fn earliest_move(
   edit baseline: Baseline,
   held_on: Date,
   grace_days: GraceDays?,
-  edit line: Int,
 ) -> Date {
   proved require is_at_invoice(baseline, history)
   claim if succeeds {
@@ -103,8 +101,8 @@ fn earliest_move(
   var differs_on = held_on
   loop {
     cutover = differs_on.plus_days(1) else panic("an invoice has a month after it")
-    difference = try_cutover(history, edit baseline, cutover, grace_days, edit line).difference
-      else return cutover
+    difference =
+      try_cutover(history, edit baseline, cutover, grace_days).difference else return cutover
     differs_on = difference.newer.date
   }
 }
@@ -120,7 +118,6 @@ fn try_cutover(
   edit baseline: Baseline,
   cutover: Date,
   grace_days: GraceDays?,
-  edit line: Int,
 ) -> Verdict {
   proved require is_at_invoice(baseline, history)
   require cutover <= history.signup.date or baseline.invoice.date < cutover
@@ -134,16 +131,16 @@ fn try_cutover(
 
   signup = history.signup
   if cutover <= signup.date {
-    pair = Pair.open(signup, grace_days)
-    difference = comparison.replay(history, pair, 0, signup.date, edit line)
+    difference = comparison.first_difference(history, grace_days)
     return Verdict { customer: signup.customer, difference }
   }
 
-  bill_alone(history, edit baseline, cutover, edit line)
+  bill_alone(history, edit baseline, cutover)
   handover = baseline.handover()
-  pair = Pair.take_over(baseline, handover, grace_days)
+  line = history.line_after(baseline.operation_count)
+  pair = at_line(line, () => Pair.take_over(baseline, handover, grace_days))
   horizon = max(baseline.horizon, cutover)
-  difference = comparison.replay(history, pair, baseline.operation_count, horizon, edit line)
+  difference = comparison.replay(history, pair, baseline.operation_count, horizon)
   interim = rows_before(cutover, history.operations[baseline.operation_count..])
   Verdict { customer: signup.customer, handover, interim, difference }
 }
@@ -155,7 +152,7 @@ fn rows_before(date: Date, rows: [Operation]) -> List<Operation> {
 }
 
 // Runs the older module up to its last invoice before the cutover, and no row further.
-fn bill_alone(history: History, edit baseline: Baseline, cutover: Date, edit line: Int) {
+fn bill_alone(history: History, edit baseline: Baseline, cutover: Date) {
   proved require is_at_invoice(baseline, history) and baseline.invoice.date < cutover
   claim if succeeds {
     is_at_invoice(baseline, history) and baseline.invoice.date < cutover <= baseline.period.end
@@ -170,10 +167,9 @@ fn bill_alone(history: History, edit baseline: Baseline, cutover: Date, edit lin
       invariant baseline.operations.is_prefix_of(history.operations)
       invariant every operation in baseline.operations { operation.date < date }
 
-      line = next.line
-      baseline.apply(next)
+      at_line(next.line, () => baseline.apply(next))
     }
 
-    baseline.renew()
+    at_line(history.line_after(baseline.operation_count), () => baseline.renew())
   }
 }

@@ -1,3 +1,4 @@
+import ./bad_rows { BadRow }
 import ./billing { Change }
 import ./samples { basic, business, day, downgrade_to, history_of, team }
 
@@ -29,7 +30,7 @@ test "a forecast covers the dates that were named before the handover" {
 }
 
 test "a change that the older module refuses before the handover gives no verdict" {
-  expect verdict_on("2027-01-01", "2026-04-01", [("2026-04-02", :resume)]) fails Stopped {
+  expect verdict_on("2027-01-01", "2026-04-01", [("2026-04-02", :resume)]) fails BadRow {
     line: 3,
     reason: "the subscription isn't paused",
   }
@@ -46,7 +47,7 @@ fn on_different_plans(then: Change) -> Verdict {
 
 test "a held customer's later rows have to suit the older module alone" {
   expect on_different_plans(:upgrade(team)).can_move_from == day("2026-05-02")
-  expect on_different_plans(downgrade_to(team, "2026-06-16")) fails Stopped {
+  expect on_different_plans(downgrade_to(team, "2026-06-16")) fails BadRow {
     line: 5,
     reason: "a downgrade needs a plan that costs less than the current one",
   }
@@ -70,7 +71,7 @@ test "the date that a customer can move from is for the same grace days" {
 test "an invoice that's too large is refused at the latest row before it" {
   changes = [("2026-04-01", Change.add_users(Int.max_value() / 4000)), ("2026-05-11", :pause(none))]
   cutover = each("2026-04-01", "2026-04-02", "2026-05-02")
-  expect verdict_on(cutover, "2026-04-01", changes) fails Stopped { line: 3, .. }
+  expect verdict_on(cutover, "2026-04-01", changes) fails BadRow { line: 3, .. }
 }
 
 // The older module accepts the pause, and only a forecast reaches its end.
@@ -79,5 +80,5 @@ test "a forecast that fails at a handover is refused at the latest row before th
     ("2026-04-30", :pause(day("2026-06-02"))),
     ("2026-04-30", :add_users(Int.max_value() / 4000)),
     ("2026-05-11", :resume),
-  ]) fails Stopped { line: 4, .. }
+  ]) fails BadRow { line: 4, .. }
 }

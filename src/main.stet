@@ -62,7 +62,7 @@ fn judge_customers(options: Options) -> List<Verdict> {
     invariant are_verdicts_on(verdicts, histories[..at], options)
 
     verdict = judging.judge(history, options.cutover, options.grace_days) catch e {
-      fail problem_in(options.log, "line {e.line}: {e.reason}")
+      fail problem_in(options.log, "{e}")
     }
 
     verdicts.push(verdict)
