@@ -3,6 +3,7 @@ import time { Date }
 import ./accounts { GraceDays }
 import ./bad_rows { at_line }
 import ./billing { History, Invoice, Money, Operation }
+import ./handovers { Baseline, Handover }
 import ./pairs { Pair }
 import ./runs { Run, Start }
 
@@ -122,26 +123,18 @@ fn Outlook.refresh(edit self, pair: Pair) {
   @differences = explained
 }
 
-// This run went as far as the verdict needs, and shows what it says.
-pub spec fn bears_out(run: Run, history: History, horizon: Date, verdict: Difference?) -> Bool {
-  match verdict {
-    none => run.clears(history, horizon)
-    some(found) => run.first_differs(history, found.older, found.newer)
-  }
-}
-
 // Both sides really were run from `start`, as far as this verdict needs.
-spec fn is_borne_out(start: Start, history: History, horizon: Date, verdict: Difference?) -> Bool {
+spec fn was_compared(start: Start, history: History, horizon: Date, verdict: Difference?) -> Bool {
   any Pair.renew(pair) returned _ {
-    pair.run.start == start and bears_out(pair.run, history, horizon, verdict)
+    pair.run.start == start and pair.run.shows(history, horizon, verdict)
   }
 }
 
 // Returns the customer's first differing invoice, past or future, or none if they can be moved.
-pub fn first_difference(history: History, grace_days: GraceDays? = none) -> Difference? {
+pub fn compare_from_signup(history: History, grace_days: GraceDays? = none) -> Difference? {
   // Nobody is cleared to move if one of their invoices would change, or held back if none would.
   claim if succeeds {
-    is_borne_out(Start { signup: history.signup, grace_days }, history, history.signup.date, result)
+    was_compared(Start { signup: history.signup, grace_days }, history, history.signup.date, result)
   }
 
   signup = history.signup
@@ -149,8 +142,27 @@ pub fn first_difference(history: History, grace_days: GraceDays? = none) -> Diff
   replay(history, pair, 0, signup.date)
 }
 
+// Returns the first invoice that differs after the handover, which has to be the baseline's latest.
+pub fn compare_from_handover(
+  history: History,
+  baseline: Baseline,
+  handover: Handover,
+  cutover: Date,
+  grace_days: GraceDays?,
+) -> Difference? {
+  proved require baseline.signup == history.signup
+    and baseline.operations.is_prefix_of(history.operations)
+    and history.signup.date <= cutover
+  spec start = Start { signup: history.signup, grace_days, handover, earlier: baseline.operations }
+  claim if succeeds { was_compared(start, history, cutover, result) }
+
+  first = baseline.operation_count
+  pair = at_line(history.line_after(first), () => Pair.take_over(baseline, handover, grace_days))
+  replay(history, pair, first, max(baseline.horizon, cutover))
+}
+
 // Gives both sides the operations from the index `first` on, and returns the first difference.
-pub fn replay(history: History, take pair: Pair, first: Size, horizon: Date) -> Difference? {
+fn replay(history: History, take pair: Pair, first: Size, horizon: Date) -> Difference? {
   proved require first <= history.operations.size
     and pair.run.start.signup == history.signup
     and pair.run.operations == history.operations[..first]
@@ -158,7 +170,7 @@ pub fn replay(history: History, take pair: Pair, first: Size, horizon: Date) -> 
   proved require history.signup.date <= horizon
     and runs.is_all_over_by(pair.run.operations, horizon)
   spec start = old pair.run.start
-  claim if succeeds { is_borne_out(start, history, horizon, result) }
+  claim if succeeds { was_compared(start, history, horizon, result) }
 
   var outlook = Outlook { horizon }
   at_line(history.line_after(first), () => outlook.refresh(pair))

@@ -4,11 +4,11 @@ import ./legacy { Legacy }
 import ./samples { basic, business, day, downgrade_to, history_of, team }
 
 fn difference(signup_date: Str, changes: [(Str, Change)]) -> Difference {
-  first_difference(history_of(signup_date, changes)) else panic("an invoice should differ")
+  compare_from_signup(history_of(signup_date, changes)) else panic("an invoice should differ")
 }
 
 test "a customer who never changes anything can move" {
-  expect first_difference(history_of("2028-01-31", [])) is none
+  expect compare_from_signup(history_of("2028-01-31", [])) is none
 }
 
 // A name or a price that reached one side altered would hold these customers back for no reason.
@@ -22,12 +22,14 @@ test "one change in a 30-day period costs the same, at any price and under any n
   signup = Signup { customer, date: day("2026-04-01"), plan, users: Int(users) + 1 }
   dearer = Plan { name: "{plan_name} plus", price: plan.price + 0.01 }
   change = each(Change.upgrade(dearer), Change.add_users(signup.users), Change.pause(none))
-  expect first_difference(History { ..history_of("2026-04-01", [("2026-04-08", change)]), signup })
-    is none
+  expect compare_from_signup(History {
+    ..history_of("2026-04-01", [("2026-04-08", change)]),
+    signup,
+  }) is none
 }
 
 test "new users cost the same in a 30-day period, but not in a 31-day one" {
-  expect first_difference(history_of("2026-04-01", [("2026-04-16", :add_users(2))])) is none
+  expect compare_from_signup(history_of("2026-04-01", [("2026-04-16", :add_users(2))])) is none
   expect difference("2026-04-01", [("2026-05-16", :add_users(2))]).newer.number == "acme-2026-0003"
 }
 
@@ -58,7 +60,7 @@ test "a difference that's undone before its invoice doesn't count" {
     ("2026-04-16", :upgrade(business)),
     ("2026-08-31", downgrade_to(team, "2026-08-31")),
   ])
-  expect first_difference(undone) is none
+  expect compare_from_signup(undone) is none
 }
 
 test "a difference keeps its cause while an earlier one comes and goes" {
@@ -81,13 +83,13 @@ test "an issued invoice decides, even if a later operation suits only one side" 
 }
 
 test "a refused operation or a wrong calendar gives no verdict" {
-  expect first_difference(history_of("2026-04-01", [("2026-04-02", :resume)])) fails BadRow {
+  expect compare_from_signup(history_of("2026-04-01", [("2026-04-02", :resume)])) fails BadRow {
     line: 3,
     reason: "the subscription isn't paused",
   }
 
   Legacy.next_billing_date.answer_next(day("2026-05-02"))
-  expect first_difference(history_of("2026-04-01", [])) fails BadRow {
+  expect compare_from_signup(history_of("2026-04-01", [])) fails BadRow {
     line: 2,
     reason: "the older calendar is wrong: it bills on 2026-05-02 after 2026-04-01",
   }

@@ -99,6 +99,10 @@ pub spec fn names_no_past_date(history: History) -> Bool {
   }
 }
 
+spec fn starts_at_signup(history: History) -> Bool {
+  every operation in history.operations { history.signup.date <= operation.date }
+}
+
 // Returns each customer's history, in the order of their first rows.
 pub fn read_log(text: Str, plans: Map<Text, Plan>) -> List<History> {
   claim if succeeds {
@@ -106,7 +110,7 @@ pub fn read_log(text: Str, plans: Map<Text, Plan>) -> List<History> {
   }
 
   claim if succeeds {
-    every history in result { names_no_past_date(history) }
+    every history in result { names_no_past_date(history) and starts_at_signup(history) }
   }
 
   // Each customer can have a line of their own in the report.
@@ -119,7 +123,10 @@ pub fn read_log(text: Str, plans: Map<Text, Plan>) -> List<History> {
   check_header(reader, ["date", "customer", "action", "plan", "users", "until"])
   while reader.next() {
     invariant every _, history in histories { names_no_far_date(history) }
-    invariant every _, history in histories { names_no_past_date(history) }
+    invariant every _, history in histories {
+      names_no_past_date(history) and starts_at_signup(history)
+    }
+
     invariant every name, history in histories {
       history.signup.customer == name and not name.has('\n')
     }

@@ -3,7 +3,7 @@ import time { Date }
 import ./accounts { Account, GraceDays }
 import ./bad_rows { at_line }
 import ./billing { History, Operation }
-import ./comparison { Difference }
+import ./comparison { Difference, compare_from_handover, compare_from_signup }
 import ./handovers { Baseline, Handover }
 import ./pairs { Pair }
 import ./runs
@@ -29,7 +29,7 @@ spec fn Verdict.is_borne_out(
     pair.run.start.suits(history, cutover, grace_days)
       and pair.run.start.handover == @handover
       and pair.run.start.is_followed_by(@interim, history, cutover)
-      and comparison.bears_out(pair.run, history, cutover else history.signup.date, @difference)
+      and pair.run.shows(history, cutover else history.signup.date, @difference)
   }
 }
 
@@ -45,6 +45,9 @@ spec fn Verdict.has_true_date(self, history: History, grace_days: GraceDays?) ->
 }
 
 pub fn judge(history: History, cutover: Date?, grace_days: GraceDays? = none) -> Verdict {
+  // A handover counts on no row being dated before the first invoice. The reader refuses one.
+  proved require every operation in history.operations { history.signup.date <= operation.date }
+
   // A customer is cleared exactly when none of the invoices that count would change.
   claim if succeeds {
     result.customer == history.signup.customer and result.is_borne_out(history, cutover, grace_days)
@@ -60,26 +63,48 @@ pub fn judge(history: History, cutover: Date?, grace_days: GraceDays? = none) ->
     last Baseline.handover returned given and given == handover
   }
 
-  customer = history.signup.customer
-  date = cutover
-    else return Verdict { customer, difference: comparison.first_difference(history, grace_days) }
-  judge_at(history, date, grace_days)
+  date = cutover else return judge_from_signup(history, grace_days)
+  var baseline = at_line(history.line, () => Baseline.open(history.signup))
+  verdict = if date <= history.signup.date {
+    judge_from_signup(history, grace_days)
+  } else {
+    judge_from_handover(history, edit baseline, date, grace_days)
+  }
+
+  held = verdict.difference else return verdict
+  can_move_from = earliest_move(history, edit baseline, held.newer.date, grace_days)
+  Verdict { ..verdict, can_move_from }
 }
 
-fn judge_at(history: History, cutover: Date, grace_days: GraceDays?) -> Verdict {
-  require history.operations.all(operation => operation.date >= history.signup.date)
+fn judge_from_signup(history: History, grace_days: GraceDays?) -> Verdict {
+  difference = compare_from_signup(history, grace_days)
+  Verdict { customer: history.signup.customer, difference }
+}
+
+fn judge_from_handover(
+  history: History,
+  edit baseline: Baseline,
+  cutover: Date,
+  grace_days: GraceDays?,
+) -> Verdict {
+  proved require is_at_invoice(baseline, history)
   claim if succeeds {
     result.customer == history.signup.customer and result.is_borne_out(history, cutover, grace_days)
   }
 
-  claim if succeeds { result.has_true_date(history, grace_days) }
-  claim if succeeds { (result.can_move_from is none) == result.can_move() }
+  claim if succeeds {
+    is_at_invoice(baseline, history) and result.can_move_from is none
+  }
 
-  var baseline = at_line(history.line, () => Baseline.open(history.signup))
-  verdict = try_cutover(history, edit baseline, cutover, grace_days)
-  held = verdict.difference else return verdict
-  can_move_from = earliest_move(history, edit baseline, held.newer.date, grace_days)
-  Verdict { ..verdict, can_move_from }
+  handover = hand_over(history, edit baseline, cutover)
+  difference = compare_from_handover(history, baseline, handover, cutover, grace_days)
+  interim = rows_before(cutover, history.operations[baseline.operation_count..])
+  Verdict { customer: history.signup.customer, handover, interim, difference }
+}
+
+fn rows_before(date: Date, rows: [Operation]) -> List<Operation> {
+  count = rows.find_where(row => row.date >= date) else rows.size
+  rows[..count]
 }
 
 // While invoices agree, the new rules have just what a handover at the latest one would give them.
@@ -101,8 +126,9 @@ fn earliest_move(
   var differs_on = held_on
   loop {
     cutover = differs_on.plus_days(1) else panic("an invoice has a month after it")
+    handover = hand_over(history, edit baseline, cutover)
     difference =
-      try_cutover(history, edit baseline, cutover, grace_days).difference else return cutover
+      compare_from_handover(history, baseline, handover, cutover, grace_days) else return cutover
     differs_on = difference.newer.date
   }
 }
@@ -113,49 +139,18 @@ spec fn is_at_invoice(baseline: Baseline, history: History) -> Bool {
     and runs.is_all_before(baseline.operations, history, baseline.invoice.date)
 }
 
-fn try_cutover(
-  history: History,
-  edit baseline: Baseline,
-  cutover: Date,
-  grace_days: GraceDays?,
-) -> Verdict {
+// Runs the older module alone up to its last invoice before the cutover, and no row further.
+fn hand_over(history: History, edit baseline: Baseline, cutover: Date) -> Handover {
   proved require is_at_invoice(baseline, history)
-  require cutover <= history.signup.date or baseline.invoice.date < cutover
-  claim if succeeds {
-    result.customer == history.signup.customer and result.is_borne_out(history, cutover, grace_days)
-  }
 
-  claim if succeeds {
-    is_at_invoice(baseline, history) and result.can_move_from is none
-  }
-
-  signup = history.signup
-  if cutover <= signup.date {
-    difference = comparison.first_difference(history, grace_days)
-    return Verdict { customer: signup.customer, difference }
-  }
-
-  bill_alone(history, edit baseline, cutover)
-  handover = baseline.handover()
-  line = history.line_after(baseline.operation_count)
-  pair = at_line(line, () => Pair.take_over(baseline, handover, grace_days))
-  horizon = max(baseline.horizon, cutover)
-  difference = comparison.replay(history, pair, baseline.operation_count, horizon)
-  interim = rows_before(cutover, history.operations[baseline.operation_count..])
-  Verdict { customer: signup.customer, handover, interim, difference }
-}
-
-// This stops at the first later row, since reading on for each try would take quadratic time.
-fn rows_before(date: Date, rows: [Operation]) -> List<Operation> {
-  count = rows.find_where(row => row.date >= date) else rows.size
-  rows[..count]
-}
-
-// Runs the older module up to its last invoice before the cutover, and no row further.
-fn bill_alone(history: History, edit baseline: Baseline, cutover: Date) {
-  proved require is_at_invoice(baseline, history) and baseline.invoice.date < cutover
+  // A baseline can't go back, so the cutover has to be after the signup and every invoice since.
+  require history.signup.date < cutover and baseline.invoice.date < cutover
   claim if succeeds {
     is_at_invoice(baseline, history) and baseline.invoice.date < cutover <= baseline.period.end
+  }
+
+  claim if succeeds {
+    result.invoice == baseline.invoice and result.period == baseline.period
   }
 
   while baseline.period.end < cutover {
@@ -172,4 +167,6 @@ fn bill_alone(history: History, edit baseline: Baseline, cutover: Date) {
 
     at_line(history.line_after(baseline.operation_count), () => baseline.renew())
   }
+
+  baseline.handover()
 }

@@ -3,7 +3,7 @@
 import time { Date }
 import ./accounts { Account, GraceDays }
 import ./billing { Change, Downgrade, History, Invoice, Operation, Refusal, Signup, Totals }
-import ./comparison { Difference, first_difference }
+import ./comparison { Difference, compare_from_signup }
 import ./handovers { Handover }
 import ./judging { Verdict, judge }
 import ./legacy { OldAccount }
@@ -221,7 +221,7 @@ test "the verdict and its cause are what plain runs show" (
   steps: List<(Wait, Step)>,
 ) {
   log = log_of(billing_day.in_month(month), steps)
-  expect first_difference(log) == plain_difference(log)
+  expect compare_from_signup(log) == plain_difference(log)
 }
 
 type ShortWait = Int where 0 <= it <= 5
@@ -240,7 +240,7 @@ test "the rows that changed a gap are what plain runs show" (steps: List<(ShortW
   for step in opening { all_steps.push((0, step)) }
   for (wait, step) in steps { all_steps.push((wait, step)) }
   log = log_of(day(signup_date), all_steps)
-  expect first_difference(log) == plain_difference(log)
+  expect compare_from_signup(log) == plain_difference(log)
 }
 
 const choices: List<Step> = [
@@ -262,7 +262,7 @@ test "any three changes, on a billing day that February can lack" {
   for second in choices {
     for third in choices {
       log = log_of(day(signup_date), [(15, first), (0, second), (last_wait, third)])
-      if log.operations.size == 3 { expect first_difference(log) == plain_difference(log) }
+      if log.operations.size == 3 { expect compare_from_signup(log) == plain_difference(log) }
     }
   }
 }

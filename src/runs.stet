@@ -2,6 +2,7 @@
 import time { Date }
 import ./accounts { GraceDays }
 import ./billing { History, Invoice, Operation, Signup }
+import ./comparison { Difference }
 import ./handovers { Handover }
 
 // Where the new rules came in, with which grace days, and the operations that only the older module
@@ -54,6 +55,14 @@ pub spec data Run {
   start: Start,
   operations: List<Operation> = [],  // These begin with the start's earlier ones.
   renewals: List<(Invoice, Invoice)> = [],
+}
+
+// This run went as far as the verdict needs, and shows what it says.
+pub spec fn Run.shows(self, history: History, horizon: Date, verdict: Difference?) -> Bool {
+  match verdict {
+    none => @clears(history, horizon)
+    some(found) => @first_differs(history, found.older, found.newer)
+  }
 }
 
 // Both sides got the whole history, and renewed 12 times after both its last date and `horizon`.
