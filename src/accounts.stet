@@ -141,7 +141,7 @@ pub fn Account.take_over(
 
   // A later upgrade cancels a pending downgrade, even if both came before the handover.
   claim if succeeds {
-    if handover.downgrade?.change is some(:downgrade(downgrade)) and not handover.drops_downgrade {
+    if handover.downgrade is some(:kept(row)) and row.change is :downgrade(downgrade) {
       result.terms.pending == downgrade
     } else {
       result.terms.pending is none
@@ -151,7 +151,7 @@ pub fn Account.take_over(
   invoice = handover.invoice
   var terms = Terms { plan: handover.plan, users: invoice.users }
   if handover.pause?.change is some(:pause(until)) { terms.status = :paused(until) }
-  if handover.downgrade?.change is some(:downgrade(downgrade)) and not handover.drops_downgrade {
+  if handover.downgrade is some(:kept(row)) and row.change is :downgrade(downgrade) {
     terms.pending = downgrade
   }
 

@@ -4,6 +4,9 @@ import ./billing { Invoice, Operation, Plan, Signup }
 import ./ledger { AmountTooLarge }
 import ./legacy { OldAccount }
 import ./periods { Period, WrongBillingDate }
+import ./plan_choices {
+  PendingDowngrade, PlanChoices, last_downgrade, loses_no_upgrade_silently, upgrade_came_last,
+}
 import ./runs
 
 type InvoiceCount = Size where it >= 1
@@ -14,9 +17,8 @@ pub data Handover {
   invoice_count: InvoiceCount,
   period: Period,  // The invoice opened this period.
   plan: Plan,
-  pause: Operation?,      // This row began a pause that's still on.
-  downgrade: Operation?,  // This row scheduled the downgrade that the older module has pending.
-  drops_downgrade: Bool,  // An upgrade came after it.
+  pause: Operation?,  // This row began a pause that's still on.
+  downgrade: PendingDowngrade?,
 
   // The plan was set by a downgrade that this upgrade should have canceled.
   lost_upgrade: Operation?,
@@ -28,27 +30,21 @@ pub type Baseline {
   pub readonly invoice: Invoice,  // This is the latest one, and it opened `period`.
   pub readonly period: Period,
   invoice_count: InvoiceCount = 1,
-  plan_name: Text,  // This is the invoice's plan, or that of an upgrade since.
   pub readonly operations: ProofOnly<List<Operation>> = proof_only([]),
 
   // These sum up the operations, so that a handover never has to look back through them.
   pub readonly operation_count: Size = 0,
   pub readonly horizon: Date,
   latest_pause: Operation? = none,
-  latest_downgrade: Operation? = none,
-  // This is the latest upgrade, unless a downgrade came after it.
-  upgrade_since: Operation? = none,
-  lost_upgrade: Operation? = none,
+  choices: PlanChoices,
 }
   claim @invoice.date == @period.start and @period.billing_day == @signup.date.day
   claim @operation_count == @operations.size and runs.is_all_over_by(@operations, @horizon)
   claim @latest_pause == last_pause(@operations)
-  claim @latest_downgrade == last_downgrade(@operations)
-  claim @upgrade_since
-    == if upgrade_came_last(@operations) { last_upgrade(@operations) } else { none }
-  claim @plan_name == @invoice.plan
+  claim @choices.sums_up(@operations)
+  claim @choices.plan_name == @invoice.plan
     or any operation in @operations { operation.date >= @invoice.date }
-  claim loses_no_upgrade_silently(@operations, @plan_name, @lost_upgrade)
+  claim loses_no_upgrade_silently(@operations, @choices.plan_name, @choices.lost_upgrade)
   // Nothing happens to the account that the operations and the invoice count leave out.
   claim every method { OldAccount.open never called and @signup == old @signup }
   claim every method except [apply] { OldAccount.apply never called }
@@ -56,33 +52,6 @@ pub type Baseline {
 
 spec fn last_pause(operations: [Operation]) -> Operation? {
   operations.filter(operation => operation.change is :pause(_)).last()
-}
-
-spec fn last_downgrade(operations: [Operation]) -> Operation? {
-  operations.filter(operation => operation.change is :downgrade(_)).last()
-}
-
-spec fn last_upgrade(operations: [Operation]) -> Operation? {
-  operations.filter(operation => operation.change is :upgrade(_)).last()
-}
-
-spec fn upgrade_came_last(operations: [Operation]) -> Bool {
-  plan_changes = operations.filter(operation => operation.change is :upgrade(_) | :downgrade(_))
-  plan_changes.last() is some(operation) and operation.change is :upgrade(_)
-}
-
-// A customer whose last choice of plan was an upgrade has that plan, or else it's named as lost.
-// No row but their last upgrade ever is.
-spec fn loses_no_upgrade_silently(
-  operations: [Operation],
-  plan_name: Str,
-  lost: Operation?,
-) -> Bool {
-  if lost is none and upgrade_came_last(operations) {
-    last_upgrade(operations)?.change is some(:upgrade(plan)) and plan.name == plan_name
-  } else {
-    lost is none or lost == last_upgrade(operations)
-  }
 }
 
 // Issues the invoice for the day of the signup.
@@ -102,7 +71,8 @@ pub fn Baseline.open(signup: Signup) -> Baseline {
   }
 
   period = Period.first(signup.date)
-  Baseline { account, signup, invoice, period, plan_name: invoice.plan, horizon: signup.date }
+  choices = PlanChoices(invoice.plan)
+  Baseline { account, signup, invoice, period, horizon: signup.date, choices }
 }
 
 pub fn Baseline.apply(edit self, operation: Operation) {
@@ -119,19 +89,8 @@ pub fn Baseline.apply(edit self, operation: Operation) {
   @operations = proof_only(@operations + [operation])
   @operation_count += 1
   @horizon = max(@horizon, operation.last_date_named())
-  match operation.change {
-    :pause(_) => @latest_pause = operation
-    :downgrade(_) => {
-      @latest_downgrade = operation
-      @upgrade_since = none
-    }
-    :upgrade(plan) => {
-      @plan_name = plan.name
-      @upgrade_since = operation
-      @lost_upgrade = none
-    }
-    :add_users(_) | :resume => {}
-  }
+  if operation.change is :pause(_) { @latest_pause = operation }
+  @choices.apply(operation)
 }
 
 pub fn Baseline.renew(edit self) {
@@ -149,12 +108,7 @@ pub fn Baseline.renew(edit self) {
     fail WrongBillingDate { after: @period.start, given: invoice.date }
   }
 
-  // A renewal changes the plan only by carrying out the latest downgrade.
-  if invoice.plan != @plan_name {
-    @plan_name = invoice.plan
-    @lost_upgrade = @upgrade_since
-  }
-
+  @choices.renew(invoice.plan)
   @period = period
   @invoice = invoice
   @invoice_count += 1
@@ -171,8 +125,12 @@ pub fn Baseline.handover(self) -> Handover {
   claim last OldAccount.standing returned has
     and result.plan == has.plan
     and result.pause == (if has.is_paused { last_pause(@operations) } else { none })
-    and result.downgrade == (if has.is_downgrading { last_downgrade(@operations) } else { none })
-    and result.drops_downgrade == (has.is_downgrading and upgrade_came_last(@operations))
+    and result.downgrade
+      == if has.is_downgrading and last_downgrade(@operations) is some(row) {
+        if upgrade_came_last(@operations) { some(:dropped(row)) } else { some(:kept(row)) }
+      } else {
+        none
+      }
 
   standing = @account.standing()
   Handover {
@@ -181,9 +139,8 @@ pub fn Baseline.handover(self) -> Handover {
     period: @period,
     plan: standing.plan,
     pause: if standing.is_paused { @latest_pause } else { none },
-    downgrade: if standing.is_downgrading { @latest_downgrade } else { none },
-    drops_downgrade: standing.is_downgrading and @upgrade_since is not none,
-    lost_upgrade: @lost_upgrade,
+    downgrade: if standing.is_downgrading { @choices.pending_downgrade() } else { none },
+    lost_upgrade: @choices.lost_upgrade,
   }
 }
 

@@ -31,9 +31,9 @@ test "a pause is handed over only while it's still on" {
 test "a pending downgrade is dropped just if an upgrade came after it" {
   downgrade = downgrade_to(basic, "2026-06-02")
   dropped = handover_after([downgrade, :upgrade(business), :add_users(1)])
-  expect dropped.downgrade?.line == 3 and dropped.drops_downgrade
+  expect dropped.downgrade is some(:dropped(Operation { line: 3, .. }))
   kept = handover_after([downgrade, :upgrade(business), downgrade_to(team, "2026-09-01")])
-  expect kept.downgrade?.line == 5 and not kept.drops_downgrade
+  expect kept.downgrade is some(:kept(Operation { line: 5, .. }))
 }
 
 test "a downgrade that has taken effect stands, though an upgrade came after it" {

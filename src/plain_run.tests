@@ -8,6 +8,7 @@ import ./handovers { Handover }
 import ./judging { Verdict, judge }
 import ./legacy { OldAccount }
 import ./periods { Period }
+import ./plan_choices { PendingDowngrade }
 import ./report
 import ./samples { basic, business, day, later, team }
 
@@ -50,23 +51,24 @@ fn plain_handover(log: History, invoice: Invoice, invoice_count: Int, period: Pe
   plan = [basic, team, business].first_where(listed => listed.name == invoice.plan)
     else panic("a listed plan")
   rows = log.operations.filter(row => row.date < invoice.date)
-  var pause: Operation? = none, downgrade: Operation? = none, drops_downgrade = false
+  var pause: Operation? = none, pending: Operation? = none
   for row in rows {
     match row.change {
       :pause(some(until)) if until <= invoice.date => pause = none
       :pause(_) => pause = row
       :resume => pause = none
-      :downgrade(wanted) => downgrade = if wanted.not_before > invoice.date { row } else { none }
+      :downgrade(wanted) => pending = if wanted.not_before > invoice.date { row } else { none }
       :upgrade(_) | :add_users(_) => {}
     }
   }
 
-  if downgrade is some(pending) {
-    drops_downgrade = rows.any(row => row.change is :upgrade(_) and row.line > pending.line)
-  }
+  downgrade = pending.map(wanted => {
+    is_overtaken = rows.any(row => row.change is :upgrade(_) and row.line > wanted.line)
+    if is_overtaken { PendingDowngrade.dropped(wanted) } else { PendingDowngrade.kept(wanted) }
+  })
 
   lost_upgrade = plain_lost_upgrade(log, invoice.date)
-  Handover { invoice, invoice_count, period, plan, pause, downgrade, drops_downgrade, lost_upgrade }
+  Handover { invoice, invoice_count, period, plan, pause, downgrade, lost_upgrade }
 }
 
 // The renewal at which the older module carries out this row, if it's a downgrade that isn't

@@ -117,8 +117,10 @@ fn taken_over(handover: Handover) -> Text {
   var rows = List<(Str, Operation)>()
   if handover.pause is some(pause) { rows.push(("Keeps", pause)) }
   if handover.lost_upgrade is some(upgrade) { rows.push(("Lost", upgrade)) }
-  if handover.downgrade is some(downgrade) {
-    rows.push((if handover.drops_downgrade { "Drops" } else { "Keeps" }, downgrade))
+  match handover.downgrade {
+    some(:kept(downgrade)) => rows.push(("Keeps", downgrade))
+    some(:dropped(downgrade)) => rows.push(("Drops", downgrade))
+    none => {}
   }
 
   rows.sort_by(((_, operation)) => operation.line)
