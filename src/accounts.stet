@@ -11,24 +11,26 @@ pub type GraceDays = Int where 1 <= it <= 14
 
 type Status = active | paused(until: Date?)
 
+// A plan, and the number of users on it.
+data Seats { plan: Plan, users: Users }
+
 // What the customer has asked for so far.
-data Terms { plan: Plan, users: Users, status: Status = :active, pending: Downgrade? = none }
+data Terms { seats: Seats, status: Status = :active, pending: Downgrade? = none }
 
 pub type Account {
   customer: Text,
   pub readonly grace_days: GraceDays?,
   terms: Terms,
-  charged: Terms,  // These are the terms as they'd be without this period's grace-day changes.
+  charged: Seats,  // These are the seats as they'd be without this period's grace-day changes.
   invoice_count: Size = 0,
   ledger: Ledger,
 }
   // What's charged for is the current plan and users. It may be less on a grace day, never more.
-  claim @charged.status == @terms.status
-    and if @is_grace_day(@ledger.today) {
-      @charged.plan.price <= @terms.plan.price and @charged.users <= @terms.users
-    } else {
-      @charged == @terms
-    }
+  claim if @is_grace_day(@ledger.today) {
+    @charged.plan.price <= @terms.seats.plan.price and @charged.users <= @terms.seats.users
+  } else {
+    @charged == @terms.seats
+  }
   // From the first invoice on, that's what the ledger charges for, unless paused.
   claim if @invoice_count == 0 {
     @ledger.rate() is none and @terms.status is :active
@@ -43,13 +45,13 @@ pub type Account {
   claim every method except [renew] {
     @ledger.invoices == old @ledger.invoices and @next_billing_date() == old @next_billing_date()
   }
-  // Each day ends up billed at the rate of the terms charged for on it, and then stays that way.
+  // Each day ends up billed at the rate of the seats charged for on it, and then stays that way.
   claim every method {
     every day: Date {
       if day < old @ledger.today {
         @ledger.rate_on(day) == (old @ledger).rate_on(day)
       } else if day < @ledger.today {
-        @ledger.rate_on(day) == (old @charged).rate_on(day)
+        @ledger.rate_on(day) == (old self).rate_on(day)
       }
     }
   }
@@ -65,8 +67,8 @@ spec fn Terms.is_paused_on(self, day: Date) -> Bool {
 }
 
 // What a month of days like this one should cost, in cents.
-spec fn Terms.rate_on(self, day: Date) -> Int {
-  if @is_paused_on(day) { 0 } else { @plan.price.units * @users }
+spec fn Account.rate_on(self, day: Date) -> Int {
+  if @terms.is_paused_on(day) { 0 } else { @charged.plan.price.units * @charged.users }
 }
 
 // The account's first `renew` issues the invoice for the day of the signup.
@@ -78,15 +80,17 @@ pub fn Account.open(signup: Signup, grace_days: GraceDays? = none) -> Account {
   }
 
   claim if succeeds {
-    result.terms == Terms { plan: signup.plan, users: signup.users, status: :active, pending: none }
+    result.terms.seats == Seats { plan: signup.plan, users: signup.users }
+      and result.terms.status is :active
+      and result.terms.pending is none
   }
 
-  terms = Terms { plan: signup.plan, users: signup.users }
+  seats = Seats { plan: signup.plan, users: signup.users }
   Account {
     customer: signup.customer,
     grace_days,
-    terms,
-    charged: terms,
+    terms: Terms { seats },
+    charged: seats,
     ledger: Ledger.new(Period.first(signup.date)),
   }
 }
@@ -115,7 +119,7 @@ pub fn Account.take_over(
   }
 
   claim if succeeds {
-    result.grace_days == grace_days and result.charged == result.terms
+    result.grace_days == grace_days and result.charged == result.terms.seats
   }
 
   // The billing day and the numbering carry on.
@@ -126,9 +130,9 @@ pub fn Account.take_over(
   }
 
   claim if succeeds {
-    result.terms.plan == handover.plan
-      and result.terms.plan.name == handover.invoice.plan
-      and result.terms.users == handover.invoice.users
+    result.terms.seats.plan == handover.plan
+      and result.terms.seats.plan.name == handover.invoice.plan
+      and result.terms.seats.users == handover.invoice.users
   }
 
   claim if succeeds {
@@ -149,7 +153,7 @@ pub fn Account.take_over(
   }
 
   invoice = handover.invoice
-  var terms = Terms { plan: handover.plan, users: invoice.users }
+  var terms = Terms { seats: Seats { plan: handover.plan, users: invoice.users } }
   if handover.pause?.change is some(:pause(until)) { terms.status = :paused(until) }
   if handover.downgrade is some(:kept(row)) and row.change is :downgrade(downgrade) {
     terms.pending = downgrade
@@ -157,7 +161,7 @@ pub fn Account.take_over(
 
   // Later credit is a share of this rate, so it has to be what Python really charged.
   rate = terms.rate()
-  if (rate else 0) != invoice.totals.renewal or terms.plan.name != invoice.plan {
+  if (rate else 0) != invoice.totals.renewal or terms.seats.plan.name != invoice.plan {
     fail WrongRenewal { number: invoice.number }
   }
 
@@ -165,7 +169,7 @@ pub fn Account.take_over(
     customer,
     grace_days,
     terms,
-    charged: terms,
+    charged: terms.seats,
     invoice_count: handover.invoice_count,
     ledger: Ledger.take_over(handover.period, rate, invoice.totals.credit_left),
   }
@@ -184,19 +188,21 @@ pub fn Account.apply(edit self, date: Date, change: Change) {
   // A later upgrade cancels a pending downgrade, and only another downgrade replaces one.
   claim if succeeds {
     match change {
-      :upgrade(plan) => @terms.plan == plan and @terms.pending is none
-      :downgrade(downgrade) => @terms.plan == old @terms.plan and @terms.pending == downgrade
-      else => @terms.plan == old @terms.plan and @terms.pending == old @terms.pending
+      :upgrade(plan) => @terms.seats.plan == plan and @terms.pending is none
+      :downgrade(downgrade) =>
+        @terms.seats.plan == old @terms.seats.plan and @terms.pending == downgrade
+      else => @terms.seats.plan == old @terms.seats.plan and @terms.pending == old @terms.pending
     }
   }
 
   // Neither a pause nor a pending downgrade can block an upgrade.
-  claim if change is :upgrade(plan) and plan.price > old @terms.plan.price {
+  claim if change is :upgrade(plan) and plan.price > old @terms.seats.plan.price {
     succeeds or fails AmountTooLarge
   }
 
   claim if succeeds {
-    @terms.users == old @terms.users + if change is :add_users(count) { count } else { 0 }
+    @terms.seats.users
+      == old @terms.seats.users + if change is :add_users(count) { count } else { 0 }
   }
 
   claim every day: Date {
@@ -215,9 +221,9 @@ pub fn Account.apply(edit self, date: Date, change: Change) {
   spec has_grace = change is :upgrade(_) | :add_users(_) and (old self).is_grace_day(date)
   claim if succeeds and change is not :downgrade(_) { @ledger.today == date }
   claim if succeeds and change is :upgrade(_) | :add_users(_) and not has_grace {
-    @charged == @terms
+    @charged == @terms.seats
   } else {
-    @charged.plan == old @charged.plan and @charged.users == old @charged.users
+    @charged == old @charged
   }
 
   // An upgrade or new users on a grace day make no charge and no credit. A pause that had run out
@@ -240,7 +246,10 @@ pub fn Account.apply(edit self, date: Date, change: Change) {
   } else {
     // A downgrade leaves the rate as it is until a renewal.
     charged = @charged.after(change)
-    if change is not :downgrade(_) { @ledger.change_rate(date, charged.rate()) }
+    if change is not :downgrade(_) {
+      @ledger.change_rate(date, Terms { ..terms, seats: charged }.rate())
+    }
+
     @charged = charged
   }
 
@@ -255,7 +264,7 @@ fn Account.gets_grace(self, date: Date, change: Change) -> Bool {
 // Issues the invoice of the next billing date.
 pub fn Account.renew(edit self) -> Invoice {
   claim if succeeds {
-    result.date == old @next_billing_date() and result.plan == @terms.plan.name
+    result.date == old @next_billing_date() and result.plan == @terms.seats.plan.name
   }
 
   // The customer gets the invoice that the ledger counts, and it leaves no charge for a later one.
@@ -264,9 +273,9 @@ pub fn Account.renew(edit self) -> Invoice {
       and @ledger.is_settled(result.totals.credit_left)
   }
 
-  claim if succeeds { result.totals.renewal.units == @terms.rate_on(result.date) }
-  claim if succeeds { result.users == @terms.users == old @terms.users }
-  claim if succeeds { @charged == @terms }
+  claim if succeeds { result.totals.renewal.units == @rate_on(result.date) }
+  claim if succeeds { result.users == @terms.seats.users == old @terms.seats.users }
+  claim if succeeds { @charged == @terms.seats }
   claim every day: Date {
     if succeeds and day >= result.date {
       @terms.is_paused_on(day) == (old @terms).is_paused_on(day)
@@ -282,9 +291,9 @@ pub fn Account.renew(edit self) -> Invoice {
   // A renewal changes the plan only for a downgrade that's still pending, and whose time has come.
   claim if succeeds {
     if old @terms.pending is some(downgrade) and downgrade.not_before <= result.date {
-      @terms.plan == downgrade.plan and @terms.pending is none
+      @terms.seats.plan == downgrade.plan and @terms.pending is none
     } else {
-      @terms.plan == old @terms.plan and @terms.pending == old @terms.pending
+      @terms.seats.plan == old @terms.seats.plan and @terms.pending == old @terms.pending
     }
   }
 
@@ -297,25 +306,24 @@ pub fn Account.renew(edit self) -> Invoice {
   terms = @terms.renewed(date)
   totals = @ledger.invoice(period, terms.rate())
   @terms = terms
-  @charged = terms
+  @charged = terms.seats
   @invoice_count += 1
   number = Legacy.invoice_number(@customer, date, @invoice_count)
-  Invoice { number, date, plan: @terms.plan.name, users: @terms.users, totals }
+  Invoice { number, date, plan: @terms.seats.plan.name, users: @terms.seats.users, totals }
 }
 
 fn Account.resume(edit self, date: Date) {
   proved require @terms.pause_end() == date
 
-  charged = @charged.after(:resume)
-  @ledger.change_rate(date, charged.rate())
-  @charged = charged
-  @terms = @terms.after(:resume)
+  terms = @terms.after(:resume)
+  @ledger.change_rate(date, Terms { ..terms, seats: @charged }.rate())
+  @terms = terms
 }
 
 fn Terms.refusal(self, date: Date, change: Change) -> Refusal? {
   match change {
-    :upgrade(plan) if plan.price <= @plan.price => :not_an_upgrade
-    :downgrade(downgrade) if downgrade.plan.price >= @plan.price => :not_a_downgrade
+    :upgrade(plan) if plan.price <= @seats.plan.price => :not_an_upgrade
+    :downgrade(downgrade) if downgrade.plan.price >= @seats.plan.price => :not_a_downgrade
     :pause(_) if @status is :paused(_) => :already_paused
     :pause(some(until)) if until <= date => :pause_ends_too_soon
     :resume if @status is :active => :not_paused
@@ -323,14 +331,22 @@ fn Terms.refusal(self, date: Date, change: Change) -> Refusal? {
   }
 }
 
-fn Terms.after(self, change: Change) -> Terms {
+fn Seats.after(self, change: Change) -> Seats {
   match change {
-    :upgrade(plan) => Terms { ..self, plan, pending: none }
-    :downgrade(downgrade) => Terms { ..self, pending: downgrade }
-    :add_users(count) => Terms {
+    :upgrade(plan) => Seats { ..self, plan }
+    :add_users(count) => Seats {
       ..self,
       users: @users.checked_add(count) else fail AmountTooLarge {},
     }
+    :downgrade(_) | :pause(_) | :resume => self
+  }
+}
+
+fn Terms.after(self, change: Change) -> Terms {
+  match change {
+    :upgrade(_) => Terms { ..self, seats: @seats.after(change), pending: none }
+    :downgrade(downgrade) => Terms { ..self, pending: downgrade }
+    :add_users(_) => Terms { ..self, seats: @seats.after(change) }
     :pause(until) => Terms { ..self, status: :paused(until) }
     :resume => Terms { ..self, status: :active }
   }
@@ -340,7 +356,7 @@ fn Terms.renewed(self, date: Date) -> Terms {
   var terms = self
   if @pause_end() is some(until) and until <= date { terms.status = :active }
   if @pending is some(downgrade) and downgrade.not_before <= date {
-    terms.plan = downgrade.plan
+    terms.seats.plan = downgrade.plan
     terms.pending = none
   }
 
@@ -354,5 +370,5 @@ fn Terms.pause_end(self) -> Date? {
 // What a month costs, or none during a pause.
 fn Terms.rate(self) -> Amount? {
   if @status is :paused(_) { return none }
-  Amount.units(@plan.price.units.checked_mul(@users) else fail AmountTooLarge {})
+  Amount.units(@seats.plan.price.units.checked_mul(@seats.users) else fail AmountTooLarge {})
 }
