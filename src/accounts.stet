@@ -25,13 +25,8 @@ pub type Account {
   invoice_count: Size = 0,
   ledger: Ledger,
 }
-  // What's charged for is the current plan and users. It may be less on a grace day, never more.
-  claim if @is_grace_day(@ledger.today) {
-    @charged.plan.price <= @terms.seats.plan.price and @charged.users <= @terms.seats.users
-  } else {
-    @charged == @terms.seats
-  }
-  // From the first invoice on, that's what the ledger charges for, unless paused.
+  claim @may_charge(@charged, @terms.seats, @ledger.today)
+  // From the first invoice on, the ledger charges for those seats, unless paused.
   claim if @invoice_count == 0 {
     @ledger.rate() is none and @terms.status is :active
   } else if @terms.status is :paused(_) {
@@ -57,6 +52,15 @@ pub type Account {
   }
   claim every method { @billing_day() == old @billing_day() }
   claim every method { @grace_days == old @grace_days }
+
+// What's charged for is the current plan and users. It may be less on a grace day, never more.
+spec fn Account.may_charge(self, charged: Seats, seats: Seats, day: Date) -> Bool {
+  if @is_grace_day(day) {
+    charged.plan.price <= seats.plan.price and charged.users <= seats.users
+  } else {
+    charged == seats
+  }
+}
 
 spec fn Account.is_grace_day(self, day: Date) -> Bool {
   @grace_days is some(count) and 1 <= time.days_between(day, @ledger.period.end) <= count
@@ -230,30 +234,26 @@ pub fn Account.apply(edit self, date: Date, change: Change) {
   // by then is still charged from its own end.
   claim if succeeds and has_grace {
     if old @terms.status is :paused(some(until)) and until <= date {
-      last Account.resume(resumed, until) returned _ and @ledger.has_same_entries(resumed.ledger)
+      last Account.change_rate(resumed, until, _, old @charged) returned _
+        and @ledger.has_same_entries(resumed.ledger)
     } else {
       @ledger.has_same_entries(old @ledger)
     }
   }
 
-  if @terms.pause_end() is some(until) and until <= date { @resume(until) }
-  if @terms.refusal(date, change) is some(reason) { fail reason }
+  current = @let_pause_run_out(date)
+  if current.refusal(date, change) is some(reason) { fail reason }
 
-  terms = @terms.after(change)
+  terms = current.after(change)
   _ = terms.rate()  // One that's too large is refused, even if it isn't charged yet.
-  if @gets_grace(date, change) {
+  if change is :downgrade(_) {
+    @terms = terms  // The rate stays as it is until a renewal.
+  } else if @gets_grace(date, change) {
     @ledger.keep_rate(date)
+    @terms = terms
   } else {
-    // A downgrade leaves the rate as it is until a renewal.
-    charged = @charged.after(change)
-    if change is not :downgrade(_) {
-      @ledger.change_rate(date, Terms { ..terms, seats: charged }.rate())
-    }
-
-    @charged = charged
+    @change_rate(date, terms, @charged.after(change))
   }
-
-  @terms = terms
 }
 
 fn Account.gets_grace(self, date: Date, change: Change) -> Bool {
@@ -299,11 +299,7 @@ pub fn Account.renew(edit self) -> Invoice {
 
   period = if @invoice_count == 0 { @ledger.period } else { @ledger.period.next() }
   date = period.start
-
-  // A pause that ends on a billing date leaves no part of a period to charge for.
-  if @terms.pause_end() is some(until) and until < date { @resume(until) }
-
-  terms = @terms.renewed(date)
+  terms = @let_pause_run_out(date).renewed(date)
   totals = @ledger.invoice(period, terms.rate())
   @terms = terms
   @charged = terms.seats
@@ -312,12 +308,30 @@ pub fn Account.renew(edit self) -> Invoice {
   Invoice { number, date, plan: @terms.seats.plan.name, users: @terms.seats.users, totals }
 }
 
-fn Account.resume(edit self, date: Date) {
-  proved require @terms.pause_end() == date
+// Returns the terms on `date`. A pause that has reached its `until` by then is over, and the days
+// after it are charged for. If it ends on the billing date, there are none in this period, and it's
+// left to the renewal to store the terms.
+fn Account.let_pause_run_out(edit self, date: Date) -> Terms {
+  // A pause that ran out before the ledger's latest day was ended then.
+  require not (@terms.status is :paused(some(end)) and end < @ledger.today)
 
-  terms = @terms.after(:resume)
-  @ledger.change_rate(date, Terms { ..terms, seats: @charged }.rate())
+  :paused(some(until)) = @terms.status else return @terms
+  if until > date { return @terms }
+
+  terms = Terms { ..@terms, status: :active }
+  if until < @ledger.period.end { @change_rate(until, terms, @charged) }
+  terms
+}
+
+// From `date` on, the customer has these terms, and pays for `charged` unless they're paused.
+fn Account.change_rate(edit self, date: Date, take terms: Terms, take charged: Seats) {
+  proved require @invoice_count > 0
+    and not (@terms.status is :paused(some(until)) and until < date)
+    and @may_charge(charged, terms.seats, date)
+
+  @ledger.change_rate(date, Terms { ..terms, seats: charged }.rate())
   @terms = terms
+  @charged = charged
 }
 
 fn Terms.refusal(self, date: Date, change: Change) -> Refusal? {
@@ -354,17 +368,12 @@ fn Terms.after(self, change: Change) -> Terms {
 
 fn Terms.renewed(self, date: Date) -> Terms {
   var terms = self
-  if @pause_end() is some(until) and until <= date { terms.status = :active }
   if @pending is some(downgrade) and downgrade.not_before <= date {
     terms.seats.plan = downgrade.plan
     terms.pending = none
   }
 
   terms
-}
-
-fn Terms.pause_end(self) -> Date? {
-  if @status is :paused(until) { until } else { none }
 }
 
 // What a month costs, or none during a pause.
