@@ -1,14 +1,8 @@
 // Reads the price list and the log of operations, which are both CSV.
 import csv
-import time { Date }
 import ./bad_rows { BadRow }
 import ./billing { Amount, Change, Downgrade, History, Operation, Plan, Signup, Users }
-
-// Neither a row nor a cutover may be dated after this year.
-pub const max_year = 2099
-
-// An `until` may fall this many years after the year of its row.
-const max_years_ahead = 10
+import ./date_limits { LogDate, broken_limit, has_dates_in_range }
 
 pub data NoCustomers {}
 
@@ -61,9 +55,6 @@ table Action | takes_plan: Bool | takes_users: Bool | takes_until: Bool {
   resume     | false            | false             | false
 }
 
-// Python's dates have no year 0.
-type LogDate = Date where it.year >= 1, "can't be in the year 0"
-
 data LogRow {
   date: LogDate,
   customer: Name,
@@ -77,40 +68,10 @@ LogRow is csv.Csv
 
 data Mistake { reason: Text }
 
-// A forecast runs past every date that a history names, so a far-off one would stall it.
-pub spec fn names_no_far_date(history: History) -> Bool {
-  history.signup.date.year <= 2099 and every operation in history.operations {
-    operation.date.year <= 2099 and match operation.change {
-      :downgrade(downgrade) => downgrade.not_before.year - operation.date.year <= 10
-      :pause(some(until)) => until.year - operation.date.year <= 10
-      :upgrade(_) | :add_users(_) | :pause(none) | :resume => true
-    }
-  }
-}
-
-// Nothing is scheduled for a day that was already past.
-pub spec fn names_no_past_date(history: History) -> Bool {
-  every operation in history.operations {
-    match operation.change {
-      :downgrade(downgrade) => downgrade.not_before >= operation.date
-      :pause(some(until)) => until >= operation.date
-      :upgrade(_) | :add_users(_) | :pause(none) | :resume => true
-    }
-  }
-}
-
-spec fn starts_at_signup(history: History) -> Bool {
-  every operation in history.operations { history.signup.date <= operation.date }
-}
-
 // Returns each customer's history, in the order of their first rows.
 pub fn read_log(text: Str, plans: Map<Text, Plan>) -> List<History> {
   claim if succeeds {
-    result.size > 0 and every history in result { names_no_far_date(history) }
-  }
-
-  claim if succeeds {
-    every history in result { names_no_past_date(history) and starts_at_signup(history) }
+    result.size > 0 and every history in result { has_dates_in_range(history) }
   }
 
   // Each customer can have a line of their own in the report.
@@ -122,11 +83,7 @@ pub fn read_log(text: Str, plans: Map<Text, Plan>) -> List<History> {
   var reader = csv.named_reader(text, ','), histories = Map<Text, History>()
   check_header(reader, ["date", "customer", "action", "plan", "users", "until"])
   while reader.next() {
-    invariant every _, history in histories { names_no_far_date(history) }
-    invariant every _, history in histories {
-      names_no_past_date(history) and starts_at_signup(history)
-    }
-
+    invariant every _, history in histories { has_dates_in_range(history) }
     invariant every name, history in histories {
       history.signup.customer == name and not name.has('\n')
     }
@@ -146,7 +103,10 @@ fn add_row(edit histories: Map<Text, History>, row: LogRow, line: Int, plans: Ma
     fail Mistake { reason: "{row.action} doesn't use the {column} column" }
   }
 
-  row.check_dates()
+  if broken_limit(row.date, row.until, is_pause: row.action is :pause) is some(reason) {
+    fail Mistake { reason }
+  }
+
   change: Change = match row.action {
     :subscribe => return add_customer(edit histories, History { line, signup: row.signup(plans) })
     :upgrade => :upgrade(row.named_plan(plans))
@@ -179,24 +139,6 @@ fn LogRow.stray_cell(self) -> Str? {
   if @users is not none and not @action.takes_users { return "users" }
   if @until is not none and not @action.takes_until { return "until" }
   none
-}
-
-// Exports often write "no end" as a far-off date, and a mistyped year can put one in the past.
-fn LogRow.check_dates(self) {
-  if @date.year > max_year {
-    fail Mistake { reason: "the date column can't be after {max_year}-12-31" }
-  }
-
-  if @until is some(until) and until < @date {
-    fail Mistake { reason: "the until column can't be before the row's date, {@date}" }
-  }
-
-  last_year = @date.year + max_years_ahead
-  if @until is some(until) and until.year > last_year {
-    last_date = Date { year: last_year, month: 12, day: 31 }
-    advice = if @action is :pause { "; an empty until means no end" } else { "" }
-    fail Mistake { reason: "the until column can't be after {last_date}{advice}" }
-  }
 }
 
 fn LogRow.signup(self, plans: Map<Text, Plan>) -> Signup {

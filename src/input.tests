@@ -1,3 +1,4 @@
+import time { Date }
 import ./samples { business, basic, day, downgrade_to, later, signup_on }
 
 const price_list = "plan,price\nbasic,9\nteam,30.00\nbusiness,62.00\n"

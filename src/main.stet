@@ -4,14 +4,12 @@
 import cli
 import io
 import system
-import time { Date }
 import ./accounts { GraceDays }
 import ./billing { History }
+import ./date_limits { Cutover, has_dates_in_range }
 import ./input
 import ./judging { Verdict }
 import ./report
-
-type Cutover = Date where 1 <= it.year <= input.max_year, "must be from 0001-01-01 to 2099-12-31"
 
 // Reports which customers can move to the new billing rules with no change to any invoice.
 data Options {
@@ -94,10 +92,8 @@ fn main() -> u8 {
   claim before report.text(reported, _) { reported.size > 0 }
 
   claim before judging.judge(history, cutover, _) {
-    input.names_no_far_date(history) and not (cutover is some(date) and date.year > 2099)
+    has_dates_in_range(history) and not (cutover is some(date) and date.year > 2099)
   }
-
-  claim before judging.judge(history, _, _) { input.names_no_past_date(history) }
 
   options = cli.read<Options>("plan-changes", reject_repeats: true) catch e { return cli.report(e) }
   verdicts = judge_customers(options) catch e {
