@@ -1,6 +1,5 @@
-import ./billing { Operation, Totals }
-import ./handovers { Baseline }
-import ./samples { basic, business, day, downgrade_to, signup_on, team }
+import ./billing { Totals }
+import ./samples { basic, business, day, downgrade_to, handover_after, signup_on, team }
 
 fn invoiced_on(date: Str, grace_days: GraceDays? = none) -> Account {
   var account = Account.open(signup_on(date), grace_days)
@@ -115,38 +114,31 @@ test "a grace day has the same refusals" {
 }
 
 // The changes are made on the day of the signup. The handover is after 2026-02-28's invoice.
-fn handover_after(changes: [Change]) -> Handover {
-  var baseline = Baseline.open(signup_on("2025-12-31"))
-  for change in changes {
-    baseline.apply(Operation { line: 3, date: day("2025-12-31"), change })
-  }
-
-  baseline.renew()
-  baseline.renew()
-  baseline.handover()
+fn february_handover(changes: [Change]) -> Handover {
+  handover_after(changes, signup_date: "2025-12-31", change_date: "2025-12-31")
 }
 
 test "the numbering and the billing day carry on from a handover in a short month" {
-  var account = Account.take_over("acme", handover_after([]))
+  var account = Account.take_over("acme", february_handover([]))
   invoice = account.renew()
   expect invoice.number == "acme-2026-0004" and invoice.date == day("2026-03-31")
   expect invoice.totals.due == 30
 }
 
 test "the month of a handover earns no more credit than the older module charged for it" {
-  var account = Account.take_over("acme", handover_after([]))
+  var account = Account.take_over("acme", february_handover([]))
   account.apply(day("2026-02-28"), :pause(none))
   expect account.renew().totals.credit_left == 30
 }
 
 test "the month of a handover has its grace days" {
-  var account = Account.take_over("acme", handover_after([]), 1)
+  var account = Account.take_over("acme", february_handover([]), 1)
   account.apply(day("2026-03-30"), :upgrade(business))
   expect account.renew().totals.due == 62
 }
 
 test "a pause is taken over with its end, and with all of its credit, though that was too much" {
-  var account = Account.take_over("acme", handover_after([:pause(day("2026-04-20"))]))
+  var account = Account.take_over("acme", february_handover([:pause(day("2026-04-20"))]))
   expect account.renew().totals.credit_left == 31
   totals = account.renew().totals
   expect totals.part_period == 10 and totals.credit_used == 31 and totals.due == 9
@@ -154,15 +146,15 @@ test "a pause is taken over with its end, and with all of its credit, though tha
 
 test "a pending downgrade is taken over, unless an upgrade came after it" {
   downgrade = downgrade_to(basic, "2026-03-01")
-  var kept = Account.take_over("acme", handover_after([:upgrade(business), downgrade]))
+  var kept = Account.take_over("acme", february_handover([:upgrade(business), downgrade]))
   expect kept.renew().plan == "basic"
-  var dropped = Account.take_over("acme", handover_after([downgrade, :upgrade(business)]))
+  var dropped = Account.take_over("acme", february_handover([downgrade, :upgrade(business)]))
   expect dropped.renew().plan == "business"
 }
 
 test "a handover that its invoice doesn't bear out is refused" {
   plan = each(Plan { ..team, price: 31 }, Plan { ..team, name: "other" })
-  expect Account.take_over("acme", Handover { ..handover_after([]), plan }) fails WrongRenewal {
+  expect Account.take_over("acme", Handover { ..february_handover([]), plan }) fails WrongRenewal {
     ..,
   }
 }

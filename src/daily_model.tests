@@ -3,15 +3,13 @@
 import time { Date }
 import ./accounts { Account, GraceDays }
 import ./billing { Amount, Change, Downgrade, Plan, Refusal, Signup }
-import ./samples { day, later }
-
-// 28, 29, 30 and 31 all divide this, so the model never has to round.
-const parts_per_cent = 377_580
+import ./samples { day, even_month, later, months_later }
 
 type Tier = Int where 0 <= it <= 4
 type Days = Int where 0 <= it <= 70
 type Step = wait(Days) | upgrade(Tier) | downgrade(Tier, Days) | add_user | pause(Days?) | resume
 
+// A cent is `even_month` parts, so the model never has to round.
 type Model {
   cents_per_tier: Int,
   grace_days: GraceDays?,
@@ -31,13 +29,11 @@ fn Model.plan(self, tier: Tier) -> Plan {
   Plan { name: "{tier}", price: Amount.units(tier * @cents_per_tier) }
 }
 
-fn Model.billing_date(self, months: Int) -> Date {
-  @signup_date.plus_months(months) else panic("a nearby date")
-}
+fn Model.billing_date(self, months: Int) -> Date { months_later(@signup_date, months) }
 
 fn Model.is_paused(self) -> Bool { @today < @service_from }
 
-fn Model.list_parts(self) -> Int { @tier * @cents_per_tier * @users * parts_per_cent }
+fn Model.list_parts(self) -> Int { @tier * @cents_per_tier * @users * even_month }
 
 fn Model.monthly_parts(self) -> Int {
   if @is_paused() { 0 } else { @list_parts() }
@@ -143,7 +139,7 @@ fn discrepancies(
         expect invoice.plan == "{model.tier}" and invoice.users == model.users
 
         paid += invoice.totals.due
-        overpaid = (paid.units - invoice.totals.credit_left.units) * parts_per_cent
+        overpaid = (paid.units - invoice.totals.credit_left.units) * even_month
           - (model.parts_served + model.monthly_parts())
         rate_changes = replace(edit model.rate_changes, 0)
         found.push(Discrepancy { parts_overpaid: overpaid - overpaid_before, rate_changes })
@@ -164,7 +160,7 @@ fn discrepancies(
 
 // At these prices each day costs whole cents, so the comparison is exact.
 test "customers pay once for each day of service" (start: Days, steps: List<Step>) {
-  for invoice in discrepancies(parts_per_cent, start, steps) { expect invoice.parts_overpaid == 0 }
+  for invoice in discrepancies(even_month, start, steps) { expect invoice.parts_overpaid == 0 }
 }
 
 type ShortWait = Int where 0 <= it <= 4
@@ -177,7 +173,7 @@ test "only what's added on a grace day is free, and only until the renewal" (
 ) {
   var all_steps: List<Step> = [:wait(26 - grace_days)]
   for (wait, step) in steps { all_steps.extend([:wait(wait), step]) }
-  for invoice in discrepancies(parts_per_cent, start, all_steps, grace_days) {
+  for invoice in discrepancies(even_month, start, all_steps, grace_days) {
     expect invoice.parts_overpaid == 0
   }
 }
@@ -187,6 +183,6 @@ type Cents = Int where 1 <= it <= 100_000
 test "each change is rounded by less than a cent" (price: Cents, start: Days, steps: List<Step>) {
   for invoice in discrepancies(price, start, steps) {
     expect invoice.parts_overpaid == 0
-      or invoice.parts_overpaid.abs() < invoice.rate_changes * parts_per_cent
+      or invoice.parts_overpaid.abs() < invoice.rate_changes * even_month
   }
 }

@@ -3,10 +3,7 @@
 import time { Date }
 import ./accounts { Account, GraceDays }
 import ./billing { Amount, Change, Downgrade, Plan, Refusal, Signup, Totals }
-import ./samples { day, later }
-
-// 28, 29, 30 and 31 all divide this, so at its multiples nothing is rounded.
-const round_cents = 377_580
+import ./samples { day, even_month, later }
 
 type Cents = Int where 1 <= it <= 100_000
 type Tier = Int where 0 <= it <= 6
@@ -80,11 +77,11 @@ test "a customer who pauses never pays more than one who doesn't" (
   grace_days: GraceDays,
   periods: List<List<(Wait, Step)>>,
 ) {
-  var account = invoiced(start, round_cents, grace_days)
+  var account = invoiced(start, even_month, grace_days)
   var twin = copy account, cents_saved = 0
   for steps in periods {
     for (date, step) in dated(steps, account.next_billing_date(), grace_days) {
-      change = step.change(date, round_cents)
+      change = step.change(date, even_month)
       account.apply(date, change) catch Refusal(_) { continue }
       if step is not :pause(_) | :resume { twin.apply(date, change) }
     }

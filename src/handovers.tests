@@ -1,18 +1,5 @@
-import ./billing { Change }
 import ./legacy { Legacy }
-import ./samples { basic, business, day, downgrade_to, signup_on, team }
-
-// The changes are made on 2026-04-16, from line 3 on. The handover is after 2026-06-01's invoice.
-fn handover_after(changes: [Change]) -> Handover {
-  var baseline = Baseline.open(signup_on("2026-04-01"))
-  for at, change in changes {
-    baseline.apply(Operation { line: at + 3, date: day("2026-04-16"), change })
-  }
-
-  baseline.renew()
-  baseline.renew()
-  baseline.handover()
-}
+import ./samples { basic, business, day, downgrade_to, handover_after, signup_on, team }
 
 test "a handover has the latest invoice, and its plan" {
   handover = handover_after([:upgrade(business), :add_users(2)])

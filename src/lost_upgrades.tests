@@ -3,12 +3,10 @@ import time { Date }
 import ./billing { Amount, Change, Downgrade, History, Operation, Plan, Refusal, Signup }
 import ./legacy { OldAccount }
 import ./plain_run { cited_lines, plain_lost_upgrade }
-import ./samples { day, later }
+import ./samples { day, later, months_later }
 
 // Whole weeks from this day often fall on a billing date.
-fn billing_date(months: Int) -> Date {
-  day("2027-02-01").plus_months(months) else panic("a nearby date")
-}
+fn billing_date(months: Int) -> Date { months_later(day("2027-02-01"), months) }
 
 type Weeks = Int where 0 <= it <= 5
 type Notice = Int where 0 <= it <= 9

@@ -10,7 +10,7 @@ import ./legacy { OldAccount }
 import ./periods { Period }
 import ./plan_choices { PendingDowngrade }
 import ./report
-import ./samples { basic, business, day, later, team }
+import ./samples { basic, business, day, later, months_later, team }
 
 type PlainRun {
   signup: Signup,
@@ -78,7 +78,7 @@ fn carried_out_on(row: Operation, log: History) -> Date? {
   earliest = max(later(row.date, 1), downgrade.not_before)
   billing_day = log.signup.date.day
   months = if earliest.with_day(billing_day) < earliest { 1 } else { 0 }
-  due = (earliest.plus_months(months) else panic("a nearby date")).with_day(billing_day)
+  due = months_later(earliest, months).with_day(billing_day)
   next =
     log.operations.first_where(other => other.change is :downgrade(_) and other.line > row.line)
   if next is some(replacement) and replacement.date < due { none } else { due }
@@ -97,9 +97,7 @@ pub fn plain_lost_upgrade(log: History, invoice_date: Date) -> Operation? {
   none
 }
 
-fn PlainRun.billing_date(self) -> Date {
-  @signup.date.plus_months(@months) else panic("a nearby date")
-}
+fn PlainRun.billing_date(self) -> Date { months_later(@signup.date, @months) }
 
 fn PlainRun.renew(edit self) {
   (older, newer) = (@older.renew(), @newer.renew())
@@ -210,8 +208,7 @@ type LateDay = Int where 28 <= it <= 31
 type BillingDay = any_day(time.Day) | late(LateDay)
 
 fn BillingDay.in_month(self, month: Month) -> Date {
-  first = day("2027-01-01").plus_months(month) else panic("a nearby date")
-  first.with_day(match self {
+  months_later(day("2027-01-01"), month).with_day(match self {
     :any_day(number) => number
     :late(number) => number
   })
@@ -293,7 +290,7 @@ fn older_log_of(signup_date: Date, steps: [(Wait, Step)]) -> History {
 fn plain_earliest_move(log: History, grace_days: GraceDays?) -> Date {
   var cutover = log.signup.date, months = 0
   while not differing_invoices(log, cutover, grace_days, log.operations.size, 2).is_empty() {
-    cutover = later(log.signup.date.plus_months(months) else panic("a nearby date"), 1)
+    cutover = later(months_later(log.signup.date, months), 1)
     months += 1
   }
 
