@@ -2,12 +2,15 @@
 // time, and adds up what each day's service is worth.
 import time { Date }
 import ./accounts { Account, GraceDays }
-import ./billing { Amount, Change, Downgrade, Plan, Refusal, Signup }
+import ./billing { Amount, Refusal, Signup }
 import ./samples { day, even_month, later, months_later }
+import ./steps { CentsPerTier, Step, UpTo, tiered_plan }
 
-type Tier = Int where 0 <= it <= 4
-type Days = Int where 0 <= it <= 70
-type Step = wait(Days) | upgrade(Tier) | downgrade(Tier, Days) | add_user | pause(Days?) | resume
+type Days = UpTo<70>
+type DailyStep = Step<4, 70>
+
+// Some steps that are at most four days apart, and then a longer wait.
+data Burst { steps: List<(UpTo<4>, DailyStep)> = [], wait: Days }
 
 // A cent is `even_month` parts, so the model never has to round.
 type Model {
@@ -16,17 +19,13 @@ type Model {
   signup_date: Date,
   today: Date,
   months: Int = 0,
-  tier: Tier = 2,
+  tier: Int = 2,
   users: Int = 1,
-  pending: (Tier, Date)? = none,
+  pending: (Int, Date)? = none,
   service_from: Date,
   free_parts: Int = 0,  // Changes on grace days added this much to a month's worth.
   parts_served: Int = 0,
   rate_changes: Int = 0,  // This counts from the last invoice.
-}
-
-fn Model.plan(self, tier: Tier) -> Plan {
-  Plan { name: "{tier}", price: Amount.units(tier * @cents_per_tier) }
 }
 
 fn Model.billing_date(self, months: Int) -> Date { months_later(@signup_date, months) }
@@ -64,44 +63,26 @@ fn Model.finish_day(edit self) -> Bool {
   true
 }
 
-// Returns the step as a change, and whether it was allowed.
-fn Model.try_change(edit self, step: Step) -> (Change, Bool) {
+// Returns whether the step was allowed.
+fn Model.try_change(edit self, step: DailyStep) -> Bool {
   match step {
-    :wait(_) => panic("waiting isn't a change")
-    :upgrade(tier) => {
-      is_allowed = tier > @tier
-      if is_allowed {
-        @tier = tier
-        @pending = none
-      }
-
-      (:upgrade(@plan(tier)), is_allowed)
+    :upgrade(tier) if tier > @tier => {
+      @tier = tier
+      @pending = none
     }
-    :downgrade(tier, days) => {
-      not_before = later(@today, days)
-      if tier < @tier { @pending = (tier, not_before) }
-      (:downgrade(Downgrade { plan: @plan(tier), not_before }), tier < @tier)
-    }
-    :add_user => {
-      @users += 1
-      (:add_users(1), true)
-    }
-    :pause(days) => {
-      until = days.map(count => later(@today, count))
-      is_allowed = not @is_paused() and days != 0
-      if is_allowed { @service_from = until else day("9999-12-31") }
-      (:pause(until), is_allowed)
-    }
-    :resume => {
-      is_allowed = @is_paused()
-      @service_from = @today
-      (:resume, is_allowed)
-    }
+    :downgrade(tier, days) if tier < @tier => @pending = (tier, later(@today, days))
+    :add_user => @users += 1
+    :pause(days) if not @is_paused() and days != 0 =>
+      @service_from = days.map(count => later(@today, count)) else day("9999-12-31")
+    :resume if @is_paused() => @service_from = @today
+    else => return false
   }
+
+  true
 }
 
 // The step was allowed, and a month of service was worth `parts_before` until then.
-fn Model.count_change(edit self, step: Step, parts_before: Int) {
+fn Model.count_change(edit self, step: DailyStep, parts_before: Int) {
   match step {
     :downgrade(_, _) => {}
     :upgrade(_) | :add_user if @is_grace_day() => @free_parts += @list_parts() - parts_before
@@ -112,76 +93,89 @@ fn Model.count_change(edit self, step: Step, parts_before: Int) {
 // How far one invoice is from what the model says that it should come to.
 data Discrepancy { parts_overpaid: Int, rate_changes: Int }
 
+// An account and the model, on the same day.
+type Trial {
+  model: Model,
+  account: Account,
+  paid: Amount,
+  parts_overpaid: Int = 0,
+  found: List<Discrepancy> = [],
+}
+
+fn Trial.wait(edit self, days: Int) {
+  for _ in 0..days {
+    if not @model.finish_day() { continue }
+    invoice = @account.renew()
+    expect invoice.date == @model.today
+    expect invoice.plan == "{@model.tier}" and invoice.users == @model.users
+
+    @paid += invoice.totals.due
+    overpaid = (@paid.units - invoice.totals.credit_left.units) * even_month
+      - (@model.parts_served + @model.monthly_parts())
+    rate_changes = replace(edit @model.rate_changes, 0)
+    @found.push(Discrepancy { parts_overpaid: overpaid - @parts_overpaid, rate_changes })
+    @parts_overpaid = overpaid
+  }
+}
+
+fn Trial.try_change(edit self, step: DailyStep) {
+  parts_before = @model.list_parts()
+  is_allowed = @model.try_change(step)
+  change = step.change(@model.today, tier => tiered_plan(tier, @model.cents_per_tier))
+  var was_accepted = true
+  @account.apply(@model.today, change) catch Refusal(_) { was_accepted = false }
+  expect was_accepted == is_allowed
+  if is_allowed { @model.count_change(step, parts_before) }
+}
+
 fn discrepancies(
   cents_per_tier: Int,
   start: Days,
-  steps: List<Step>,
+  bursts: [Burst],
   grace_days: GraceDays? = none,
 ) -> List<Discrepancy> {
   date = later(day("2027-12-29"), start)
-  var model = Model {
-    cents_per_tier,
-    grace_days,
-    signup_date: date,
-    today: date,
-    service_from: date,
-  }
-
-  signup = Signup { customer: "acme", date, plan: model.plan(2), users: 1 }
+  model = Model { cents_per_tier, grace_days, signup_date: date, today: date, service_from: date }
+  signup = Signup { customer: "acme", date, plan: tiered_plan(2, cents_per_tier), users: 1 }
   var account = Account.open(signup, grace_days)
-  var paid = account.renew().totals.due, overpaid_before = 0, found = List<Discrepancy>()
-  for step in steps + [Step.wait(70)] {
-    if step is :wait(days) {
-      for _ in 0..days {
-        if not model.finish_day() { continue }
-        invoice = account.renew()
-        expect invoice.date == model.today
-        expect invoice.plan == "{model.tier}" and invoice.users == model.users
-
-        paid += invoice.totals.due
-        overpaid = (paid.units - invoice.totals.credit_left.units) * even_month
-          - (model.parts_served + model.monthly_parts())
-        rate_changes = replace(edit model.rate_changes, 0)
-        found.push(Discrepancy { parts_overpaid: overpaid - overpaid_before, rate_changes })
-        overpaid_before = overpaid
-      }
-    } else {
-      parts_before = model.list_parts()
-      (change, is_allowed) = model.try_change(step)
-      var was_accepted = true
-      account.apply(model.today, change) catch Refusal(_) { was_accepted = false }
-      expect was_accepted == is_allowed
-      if is_allowed { model.count_change(step, parts_before) }
+  paid = account.renew().totals.due
+  var trial = Trial { model, account, paid }
+  for burst in bursts {
+    for (days, step) in burst.steps {
+      trial.wait(days)
+      trial.try_change(step)
     }
+
+    trial.wait(burst.wait)
   }
 
-  found
+  trial.wait(70)
+  trial.found
 }
 
 // At these prices each day costs whole cents, so the comparison is exact.
-test "customers pay once for each day of service" (start: Days, steps: List<Step>) {
-  for invoice in discrepancies(even_month, start, steps) { expect invoice.parts_overpaid == 0 }
+test "customers pay once for each day of service" (start: Days, bursts: List<Burst>) {
+  for invoice in discrepancies(even_month, start, bursts) { expect invoice.parts_overpaid == 0 }
 }
 
-type ShortWait = Int where 0 <= it <= 4
-
-// These steps come close together, so that several fall in the same grace days.
+// The first burst begins just before the grace days, so that several steps fall in them.
 test "only what's added on a grace day is free, and only until the renewal" (
   start: Days,
   grace_days: GraceDays,
-  steps: List<(ShortWait, Step)>,
+  bursts: List<Burst>,
 ) {
-  var all_steps: List<Step> = [:wait(26 - grace_days)]
-  for (wait, step) in steps { all_steps.extend([:wait(wait), step]) }
-  for invoice in discrepancies(even_month, start, all_steps, grace_days) {
+  lead_in = Burst { wait: 26 - grace_days }
+  for invoice in discrepancies(even_month, start, [lead_in] + bursts, grace_days) {
     expect invoice.parts_overpaid == 0
   }
 }
 
-type Cents = Int where 1 <= it <= 100_000
-
-test "each change is rounded by less than a cent" (price: Cents, start: Days, steps: List<Step>) {
-  for invoice in discrepancies(price, start, steps) {
+test "each change is rounded by less than a cent" (
+  price: CentsPerTier,
+  start: Days,
+  bursts: List<Burst>,
+) {
+  for invoice in discrepancies(price, start, bursts) {
     expect invoice.parts_overpaid == 0
       or invoice.parts_overpaid.abs() < invoice.rate_changes * even_month
   }

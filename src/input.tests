@@ -91,10 +91,12 @@ test "a damaged log doesn't cause a panic" (position: u16, new_byte: u8?) {
 
 type Customer = Int where 0 <= it <= 2
 type Days = Int where 0 <= it <= 40
-type Step = upgrade | downgrade(Days?) | add_users(Users) | pause(Days?) | resume
 
-// Returns the step as a change, and as the cells of a row from its action on.
-fn Step.written(self, date: Date) -> (Change, Text) {
+// Unlike the other tests' steps, this leaves `until` empty at times, and adds any number of users.
+type Cells = upgrade | downgrade(Days?) | add_users(Users) | pause(Days?) | resume
+
+// Returns the change that the cells stand for, and their text, from the row's action on.
+fn Cells.written(self, date: Date) -> (Change, Text) {
   match self {
     :upgrade => (:upgrade(business), "upgrade,business,,")
     :downgrade(none) => (downgrade_to(basic, "{date}"), "downgrade,basic,,")
@@ -108,7 +110,7 @@ fn Step.written(self, date: Date) -> (Change, Text) {
 }
 
 // A row that went missing could clear a customer who should be held.
-test "every row reaches its own customer's history" (rows: List<(Customer, Days, Step)>) {
+test "every row reaches its own customer's history" (rows: List<(Customer, Days, Cells)>) {
   var lines: List<Text> = ["date,customer,action,plan,users,until"], expected = List<History>()
   for at, customer in ["acme", "Acme", "acme ltd"] {
     signup = Signup { customer, date: day("2026-01-{31 - at}"), plan: basic, users: at + 1 }
@@ -116,11 +118,11 @@ test "every row reaches its own customer's history" (rows: List<(Customer, Days,
     expected.push(History { line: lines.size, signup })
   }
 
-  for (at, gap, step) in rows {
+  for (at, gap, cells) in rows {
     edit history = expected[at]
     date = later(history.operations.last()?.date else history.signup.date, gap)
-    (change, cells) = step.written(date)
-    lines.push("{date},{history.signup.customer},{cells}")
+    (change, text) = cells.written(date)
+    lines.push("{date},{history.signup.customer},{text}")
     history.operations.push(Operation { line: lines.size, date, change })
   }
 
@@ -129,12 +131,12 @@ test "every row reaches its own customer's history" (rows: List<(Customer, Days,
 
 // The proofs take the order of the rows for the order of events. An upgrade that was read after a
 // later downgrade would cancel it.
-test "a row is refused just if it's dated before its customer's last" (rows: List<(Days, Step)>) {
+test "a row is refused just if it's dated before its customer's last" (rows: List<(Days, Cells)>) {
   signup_date = day("2026-04-01")
   var log = copy opening, latest = signup_date, line = 2
-  for (days, step) in rows {
+  for (days, cells) in rows {
     date = later(signup_date, days)
-    row = "{date},acme,{step.written(date).1}\n"
+    row = "{date},acme,{cells.written(date).1}\n"
     if date < latest {
       expect complaint(price_list, log + row)
         == "line {line + 1}: acme's rows aren't in date order: this follows {latest}"

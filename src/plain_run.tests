@@ -2,7 +2,7 @@
 // Each forecast is a new run from the signup, with its dates from Stet's own calendar.
 import time { Date }
 import ./accounts { Account, GraceDays }
-import ./billing { Change, Downgrade, History, Invoice, Operation, Refusal, Signup, Totals }
+import ./billing { History, Invoice, Operation, Refusal, Signup, Totals }
 import ./comparison { Difference, compare_from_signup }
 import ./handovers { Handover }
 import ./judging { Verdict, judge }
@@ -10,7 +10,8 @@ import ./legacy { OldAccount }
 import ./periods { Period }
 import ./plan_choices { PendingDowngrade }
 import ./report
-import ./samples { basic, business, day, later, months_later, team }
+import ./samples { day, later, months_later, plans, team }
+import ./steps { Step, UpTo }
 
 type PlainRun {
   signup: Signup,
@@ -48,8 +49,7 @@ fn PlainRun.new(log: History, cutover: Date?, grace_days: GraceDays? = none) -> 
 
 // This goes by the log and the invoice, and doesn't ask Python what it has.
 fn plain_handover(log: History, invoice: Invoice, invoice_count: Int, period: Period) -> Handover {
-  plan = [basic, team, business].first_where(listed => listed.name == invoice.plan)
-    else panic("a listed plan")
+  plan = plans.first_where(listed => listed.name == invoice.plan) else panic("a listed plan")
   rows = log.operations.filter(row => row.date < invoice.date)
   var pause: Operation? = none, pending: Operation? = none
   for row in rows {
@@ -171,30 +171,17 @@ fn plain_difference(
   Difference { older, newer, since: none, changed_by }
 }
 
-type Wait = Int where 0 <= it <= 60
-type Notice = Int where 0 <= it <= 600
-type Tier = Int where 0 <= it <= 2
-type Step = upgrade(Tier) | downgrade(Tier, Notice) | add_user | pause(Notice?) | resume
-
-fn Step.change(self, date: Date) -> Change {
-  plans = [basic, team, business]
-  match self {
-    :upgrade(at) => :upgrade(plans[at])
-    :downgrade(at, days) => :downgrade(Downgrade { plan: plans[at], not_before: later(date, days) })
-    :add_user => :add_users(1)
-    :pause(days) => :pause(days.map(count => later(date, count)))
-    :resume => :resume
-  }
-}
+type Wait = UpTo<60>
+type LogStep = Step<2, 600>
 
 // A refused step would stop the run, so it's left out.
-fn log_of(signup_date: Date, steps: [(Wait, Step)]) -> History {
+fn log_of(signup_date: Date, steps: [(Wait, LogStep)]) -> History {
   signup = Signup { customer: "acme", date: signup_date, plan: team, users: 1 }
   var log = History { line: 2, signup }, account = Account.open(signup), date = signup_date
   for at, (wait, step) in steps {
     date = later(date, wait)
     while account.next_billing_date() <= date { _ = account.renew() }
-    change = step.change(date)
+    change = step.change(date, tier => plans[tier])
     account.apply(date, change) catch Refusal(_) { continue }
     log.operations.push(Operation { line: at + 3, date, change })
   }
@@ -203,7 +190,7 @@ fn log_of(signup_date: Date, steps: [(Wait, Step)]) -> History {
 }
 
 // These run from January 2027 to past the leap day of 2028.
-type Month = Int where 0 <= it <= 14
+type Month = UpTo<14>
 type LateDay = Int where 28 <= it <= 31
 type BillingDay = any_day(time.Day) | late(LateDay)
 
@@ -217,32 +204,32 @@ fn BillingDay.in_month(self, month: Month) -> Date {
 test "the verdict and its cause are what plain runs show" (
   month: Month,
   billing_day: BillingDay,
-  steps: List<(Wait, Step)>,
+  steps: List<(Wait, LogStep)>,
 ) {
   log = log_of(billing_day.in_month(month), steps)
   expect compare_from_signup(log) == plain_difference(log)
 }
 
-type ShortWait = Int where 0 <= it <= 5
+type ShortWait = UpTo<5>
 
 // These rows come close together, so that many fall between the Foreseen row and its invoice.
-test "the rows that changed a gap are what plain runs show" (steps: List<(ShortWait, Step)>) {
+test "the rows that changed a gap are what plain runs show" (steps: List<(ShortWait, LogStep)>) {
   (signup_date, opening) = each(
     // The amounts differ, since March has 31 days.
-    ("2027-03-01", [Step.add_user, :pause(20), :add_user]),
+    ("2027-03-01", [LogStep.add_user, :pause(20), :add_user]),
     // The plans and the amounts differ, months ahead.
-    ("2027-04-01", [Step.downgrade(0, 100), :upgrade(2), :add_user]),
+    ("2027-04-01", [LogStep.downgrade(0, 100), :upgrade(2), :add_user]),
     // Only the plans differ.
-    ("2027-04-01", [Step.downgrade(0, 0), :upgrade(2), :pause(none)]),
+    ("2027-04-01", [LogStep.downgrade(0, 0), :upgrade(2), :pause(none)]),
   )
-  var all_steps = List<(Wait, Step)>()
+  var all_steps = List<(Wait, LogStep)>()
   for step in opening { all_steps.push((0, step)) }
   for (wait, step) in steps { all_steps.push((wait, step)) }
   log = log_of(day(signup_date), all_steps)
   expect compare_from_signup(log) == plain_difference(log)
 }
 
-const choices: List<Step> = [
+const choices: List<LogStep> = [
   :upgrade(2),
   :downgrade(0, 0),
   :downgrade(0, 500),
@@ -267,7 +254,7 @@ test "any three changes, on a billing day that February can lack" {
 }
 
 // With a cutover, the rows have to suit the older module, and needn't suit the new rules.
-fn older_log_of(signup_date: Date, steps: [(Wait, Step)]) -> History {
+fn older_log_of(signup_date: Date, steps: [(Wait, LogStep)]) -> History {
   signup = Signup { customer: "acme", date: signup_date, plan: team, users: 1 }
   var log = History { line: 2, signup }, date = signup_date
   var run = PlainRun(log, none)
@@ -278,7 +265,7 @@ fn older_log_of(signup_date: Date, steps: [(Wait, Step)]) -> History {
       run.months += 1
     }
 
-    change = step.change(date)
+    change = step.change(date, tier => plans[tier])
     run.older.apply(date, change) catch Refusal(_) { continue }
     log.operations.push(Operation { line: at + 3, date, change })
   }
@@ -318,7 +305,7 @@ type Offset = Int where -31 <= it <= 62
 test "the handover and the verdict at a cutover are what plain runs show" (
   month: Month,
   billing_day: BillingDay,
-  steps: List<(Wait, Step)>,
+  steps: List<(Wait, LogStep)>,
   row: u8,
   offset: Offset,
 ) {
@@ -340,7 +327,7 @@ test "with grace days, the verdicts and their dates are what plain runs show" (
   month: Month,
   billing_day: BillingDay,
   grace_days: GraceDays,
-  steps: List<(Wait, Step)>,
+  steps: List<(Wait, LogStep)>,
   offset: Offset,
 ) {
   signup_date = billing_day.in_month(month)
@@ -363,7 +350,7 @@ pub fn cited_lines(log: History, cutover: Date, verbs: [Str]) -> List<Int> {
 test "each row before the cutover has either reached an invoice by then, or gets one Then line" (
   month: Month,
   billing_day: BillingDay,
-  steps: List<(Wait, Step)>,
+  steps: List<(Wait, LogStep)>,
   row: u8,
   offset: Offset,
 ) {

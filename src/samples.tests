@@ -6,6 +6,7 @@ import ./handovers { Baseline, Handover }
 pub const basic = Plan { name: "basic", price: 9.00 }
 pub const team = Plan { name: "team", price: 30.00 }
 pub const business = Plan { name: "business", price: 62.00 }
+pub const plans: List<Plan> = [basic, team, business]
 
 // 28, 29, 30 and 31 all divide this, so a day's share of any month is a whole number.
 pub const even_month = 377_580
