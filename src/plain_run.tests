@@ -2,16 +2,17 @@
 // Each forecast is a new run from the signup, with its dates from Stet's own calendar.
 import time { Date }
 import ./accounts { Account, GraceDays }
-import ./billing { History, Invoice, Operation, Refusal, Signup, Totals }
+import ./billing { History, Invoice, Operation, Signup, Totals }
 import ./comparison { Difference, compare_from_signup }
+import ./drawn_logs { BillingDay, LogStep, Month, Offset, Wait, date_of_row, log_of }
 import ./handovers { Handover }
 import ./judging { Verdict, judge }
 import ./legacy { OldAccount }
 import ./periods { Period }
 import ./plan_choices { PendingDowngrade }
 import ./report
-import ./samples { day, later, months_later, plans, team }
-import ./steps { Step, UpTo }
+import ./samples { day, later, months_later, plans }
+import ./steps { UpTo }
 
 type PlainRun {
   signup: Signup,
@@ -171,42 +172,12 @@ fn plain_difference(
   Difference { older, newer, since: none, changed_by }
 }
 
-type Wait = UpTo<60>
-type LogStep = Step<2, 600>
-
-// A refused step would stop the run, so it's left out.
-fn log_of(signup_date: Date, steps: [(Wait, LogStep)]) -> History {
-  signup = Signup { customer: "acme", date: signup_date, plan: team, users: 1 }
-  var log = History { line: 2, signup }, account = Account.open(signup), date = signup_date
-  for at, (wait, step) in steps {
-    date = later(date, wait)
-    while account.next_billing_date() <= date { _ = account.renew() }
-    change = step.change(date, tier => plans[tier])
-    account.apply(date, change) catch Refusal(_) { continue }
-    log.operations.push(Operation { line: at + 3, date, change })
-  }
-
-  log
-}
-
-// These run from January 2027 to past the leap day of 2028.
-type Month = UpTo<14>
-type LateDay = Int where 28 <= it <= 31
-type BillingDay = any_day(time.Day) | late(LateDay)
-
-fn BillingDay.in_month(self, month: Month) -> Date {
-  months_later(day("2027-01-01"), month).with_day(match self {
-    :any_day(number) => number
-    :late(number) => number
-  })
-}
-
 test "the verdict and its cause are what plain runs show" (
   month: Month,
   billing_day: BillingDay,
   steps: List<(Wait, LogStep)>,
 ) {
-  log = log_of(billing_day.in_month(month), steps)
+  log = log_of(:newer, billing_day.in_month(month), steps)
   expect compare_from_signup(log) == plain_difference(log)
 }
 
@@ -225,7 +196,7 @@ test "the rows that changed a gap are what plain runs show" (steps: List<(ShortW
   var all_steps = List<(Wait, LogStep)>()
   for step in opening { all_steps.push((0, step)) }
   for (wait, step) in steps { all_steps.push((wait, step)) }
-  log = log_of(day(signup_date), all_steps)
+  log = log_of(:newer, day(signup_date), all_steps)
   expect compare_from_signup(log) == plain_difference(log)
 }
 
@@ -247,30 +218,10 @@ test "any three changes, on a billing day that February can lack" {
   first = each(choices)
   for second in choices {
     for third in choices {
-      log = log_of(day(signup_date), [(15, first), (0, second), (last_wait, third)])
+      log = log_of(:newer, day(signup_date), [(15, first), (0, second), (last_wait, third)])
       if log.operations.size == 3 { expect compare_from_signup(log) == plain_difference(log) }
     }
   }
-}
-
-// With a cutover, the rows have to suit the older module, and needn't suit the new rules.
-fn older_log_of(signup_date: Date, steps: [(Wait, LogStep)]) -> History {
-  signup = Signup { customer: "acme", date: signup_date, plan: team, users: 1 }
-  var log = History { line: 2, signup }, date = signup_date
-  var run = PlainRun(log, none)
-  for at, (wait, step) in steps {
-    date = later(date, wait)
-    while run.billing_date() <= date {
-      _ = run.older.renew()
-      run.months += 1
-    }
-
-    change = step.change(date, tier => plans[tier])
-    run.older.apply(date, change) catch Refusal(_) { continue }
-    log.operations.push(Operation { line: at + 3, date, change })
-  }
-
-  log
 }
 
 // This tries each handover in turn from the signup on, and skips none.
@@ -300,8 +251,6 @@ fn plain_verdict(log: History, cutover: Date, grace_days: GraceDays? = none) -> 
   }
 }
 
-type Offset = Int where -31 <= it <= 62
-
 test "the handover and the verdict at a cutover are what plain runs show" (
   month: Month,
   billing_day: BillingDay,
@@ -309,8 +258,8 @@ test "the handover and the verdict at a cutover are what plain runs show" (
   row: u8,
   offset: Offset,
 ) {
-  log = older_log_of(billing_day.in_month(month), steps)
-  nearby = log.operations.get(Int(row) % (log.operations.size + 1))?.date else log.signup.date
+  log = log_of(:older, billing_day.in_month(month), steps)
+  nearby = date_of_row(log, row)
   cutover = later(nearby, offset)
   expect judge(log, cutover) == plain_verdict(log, cutover)
 }
@@ -318,7 +267,7 @@ test "the handover and the verdict at a cutover are what plain runs show" (
 test "any two changes before a handover, and any one on the day of its invoice" {
   (first, second) = (each(choices), each(choices))
   for third in choices {
-    log = older_log_of(day("2027-08-31"), [(15, first), (0, second), (15, third)])
+    log = log_of(:older, day("2027-08-31"), [(15, first), (0, second), (15, third)])
     expect judge(log, day("2027-10-01")) == plain_verdict(log, day("2027-10-01"))
   }
 }
@@ -331,10 +280,10 @@ test "with grace days, the verdicts and their dates are what plain runs show" (
   offset: Offset,
 ) {
   signup_date = billing_day.in_month(month)
-  log = log_of(signup_date, steps)
+  log = log_of(:newer, signup_date, steps)
   expect judge(log, none, grace_days).difference == plain_difference(log, none, grace_days)
 
-  older_log = older_log_of(signup_date, steps)
+  older_log = log_of(:older, signup_date, steps)
   cutover = later(signup_date, offset)
   expect judge(older_log, cutover, grace_days) == plain_verdict(older_log, cutover, grace_days)
 }
@@ -354,8 +303,8 @@ test "each row before the cutover has either reached an invoice by then, or gets
   row: u8,
   offset: Offset,
 ) {
-  log = older_log_of(billing_day.in_month(month), steps)
-  nearby = log.operations.get(Int(row) % (log.operations.size + 1))?.date else log.signup.date
+  log = log_of(:older, billing_day.in_month(month), steps)
+  nearby = date_of_row(log, row)
   for cutover in [nearby, later(nearby, 1), later(nearby, offset)] {
     expect cited_lines(log, cutover, ["Then"])
       == plain_interim(log, cutover).map(operation => operation.line)
