@@ -1,18 +1,43 @@
-// Checks the report's Lost lines at each handover of logs that change plan often.
+// Compares the report's Then and Lost lines, on drawn logs, with what the plain runs expect.
 import time { Date }
 import ./billing { Amount, Change, Downgrade, History, Plan }
-import ./drawn_logs { LogWriter }
-import ./plain_run { cited_lines, plain_lost_upgrade }
+import ./drawn_logs { BillingDay, LogStep, LogWriter, Month, Offset, Wait, date_of_row, log_of }
+import ./judging { judge }
+import ./plain_run { plain_interim, plain_lost_upgrade }
+import ./report
 import ./samples { day, later, months_later }
 import ./steps { UpTo }
+
+// The log's line numbers that the report cites after any of these words, in the report's order.
+fn cited_lines(log: History, cutover: Date, verbs: [Str]) -> List<Int> {
+  report.text([judge(log, cutover)], cutover).lines().filter_map(line => {
+    [verb, "line", number, ..] = line.words().list() else return none
+    if verbs.has(verb) { number.trim_suffix(":").to_int() } else { none }
+  })
+}
+
+test "each row before the cutover has either reached an invoice by then, or gets one Then line" (
+  month: Month,
+  billing_day: BillingDay,
+  steps: List<(Wait, LogStep)>,
+  row: u8,
+  offset: Offset,
+) {
+  log = log_of(:older, billing_day.in_month(month), steps)
+  nearby = date_of_row(log, row)
+  for cutover in [nearby, later(nearby, 1), later(nearby, offset)] {
+    expect cited_lines(log, cutover, ["Then"])
+      == plain_interim(log, cutover).map(operation => operation.line)
+  }
+}
 
 // Whole weeks from this day often fall on a billing date.
 fn billing_date(months: Int) -> Date { months_later(day("2027-02-01"), months) }
 
 type Weeks = UpTo<5>
 
-// Each new plan costs 1.00 more or less than the older module's, so no change of plan is refused.
-// A downgrade's notice is in weeks.
+// These logs change plan often. Each new plan costs 1.00 more or less than the older module's, so
+// no change of plan is refused. A downgrade's notice is in weeks.
 type Move = upgrade | downgrade(UpTo<9>) | pause | resume
 type Moves = List<(Weeks, Move)> where it.size <= 8
 
