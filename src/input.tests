@@ -55,6 +55,8 @@ test "a cell that doesn't fit is refused with its column" {
     ("0000-01-01,bolt,subscribe,team,1,", "date"),
     ("2026-04-02,acme,downgrade,basic,,0000-01-01", "until"),
     ("2026-04-02,\"a\nb\",subscribe,team,1,", "customer"),
+    ("2026-04-02, ,subscribe,team,1,", "customer"),
+    ("2026-04-02,a\u{200e}b,subscribe,team,1,", "customer"),
     ("2026-04-02,acme,cancel,,,", "action"),
     ("2026-04-02,acme,add_users,,0,", "users"),
   ] {
