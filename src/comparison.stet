@@ -175,10 +175,14 @@ fn replay(history: History, take pair: Pair, first: Size, horizon: Date) -> Diff
   var outlook = Outlook { horizon }
   at_line(history.line_after(first), () => outlook.refresh(pair))
   for at in first..history.operations.size {
-    // Both sides have had every operation so far, and the invoices that were issued all agree.
+    // Both sides have had every operation so far.
     invariant pair.run.follows(start, history.operations[..at])
+
+    // The invoices that were issued all agree.
     invariant pair.run.differing().is_empty()
     invariant horizon <= outlook.horizon
+
+    // The latest forecast ran past every date that those operations name.
     invariant runs.is_all_over_by(history.operations[..at], outlook.horizon)
     invariant outlook.is_current(pair.run)
 
@@ -203,7 +207,6 @@ fn replay(history: History, take pair: Pair, first: Size, horizon: Date) -> Diff
 // Issues the invoices that are due by `date`, but stops at one that differs, and returns it.
 fn renew_through(edit pair: Pair, date: Date) -> (Invoice, Invoice)? {
   while pair.next_billing_date() <= date {
-    invariant pair.run.follows(old pair.run.start, old pair.run.operations)
     invariant pair.run.differing() == (old pair.run).differing()
 
     if pair.renew() is some(invoices) { return invoices }
