@@ -232,9 +232,10 @@ pub fn Account.apply(edit self, date: Date, change: Change) {
 
   // An upgrade or new users on a grace day make no charge and no credit. A pause that had run out
   // by then is still charged from its own end.
+  spec unpaused = Terms { ..old @terms, status: :active }
   claim if succeeds and has_grace {
     if old @terms.status is :paused(some(until)) and until <= date {
-      last Account.change_rate(resumed, until, _, old @charged) returned _
+      last Account.change_rate(resumed, until, unpaused, old @charged) returned _
         and @ledger.has_same_entries(resumed.ledger)
     } else {
       @ledger.has_same_entries(old @ledger)
