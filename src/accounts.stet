@@ -367,14 +367,12 @@ fn Terms.after(self, change: Change) -> Terms {
   }
 }
 
-fn Terms.renewed(self, date: Date) -> Terms {
-  var terms = self
+fn Terms.renewed(take self, date: Date) -> Terms {
   if @pending is some(downgrade) and downgrade.not_before <= date {
-    terms.seats.plan = downgrade.plan
-    terms.pending = none
+    Terms { ..self, seats: Seats { ..@seats, plan: downgrade.plan }, pending: none }
+  } else {
+    self
   }
-
-  terms
 }
 
 // What a month costs, or none during a pause.
